@@ -1,0 +1,59 @@
+// These tests run the real server on a simulated network, disk and clock.
+import json
+import server/access_test { Customer }
+import server/request_search
+import server/scenarios { Reply, TestClient, anonymous, as_user }
+
+with scenarios
+
+fn with_server(scenario: fn()) { scenarios.run(main, scenario) }
+
+fn sign_up(name: Str) -> TestClient {
+  as_user(name).with_login(anonymous().post("/join", "name={name}&password={name}+password", :form))
+}
+
+fn log_in(name: Str) -> TestClient {
+  as_user(name)
+    .with_login(anonymous().post("/login", "name={name}&password={name}+password", :form))
+}
+
+fn register(operator: TestClient, pivot: Str, name: Str = "rover") -> Reply {
+  operator.post("/receivers", json.object().put("name", name).put("pivot", pivot).finish())
+}
+
+test "an operator registers a receiver with a pivot" {
+  with_server(() => {
+    reply = register(sign_up("ann"), "2010-06-15")
+    expect reply.status() == 201
+    expect reply.text_at("name") == "rover" and reply.text_at("pivot") == "2010-06-15"
+    expect register(anonymous(), "2010-06-15").status() == 401
+  })
+}
+
+test "a pivot has to be a date whose whole window has dates" {
+  with_server(() => {
+    ann = sign_up("ann")
+    for pivot in ["1980-01-06", "9980-05-17"] { expect register(ann, pivot).status() == 201 }
+    for pivot in ["1980-01-05", "9980-05-18", "2023-02-29", "soon", ""] {
+      reply = register(ann, pivot)
+      expect reply.status() == 400 and reply.text_at("field") == "pivot"
+    }
+  })
+}
+
+// Creates one operator and their fleet. The tests that use it find each route by themselves.
+fn set_up_customer(name: Str) -> Customer {
+  (operator, spare) = (sign_up(name), log_in(name))
+  _ = register(operator, "2010-06-15", "{name}'s rover")
+  Customer { people: [operator], leavers: [(spare, spare.new_request("POST", "/logout", ""))] }
+}
+
+test "each route keeps operators apart" {
+  set_time_limit(5m)
+  access_test.run(with_server, set_up_customer)
+}
+
+// This fails if a generated request breaks a rule in state.stet, panics or gets a 500.
+test "no sequence of requests breaks a rule" (seed: request_search.Seed) {
+  request_search.run(with_server, seed, set_up_customer)
+}

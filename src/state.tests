@@ -1,0 +1,33 @@
+// These tests break each rule in `State.rules` on purpose. The routes never do, so nothing else
+// would notice if a rule were weakened or removed.
+import time { Date }
+
+fn pivot_in(year: Int) -> Pivot { Date.of(year, 6, 15) else panic("that's a date") }
+
+fn put_receiver(edit state: State, id: Str, owner: Str, year: Int = 2010) {
+  state.receivers.put(id, Private(owner, Receiver { name: "rover", pivot: pivot_in(year) }))
+}
+
+// Returns whether the rules let `user_id` make this edit, when Ann has the receiver "r".
+fn is_allowed(user_id: Str, make_edit: fn(edit State)) -> Bool {
+  var before = State {}
+  put_receiver(edit before, "r", "ann")
+  var after = copy before, tx = saved_state.fake_tx(user_id, Moment.epoch())
+  make_edit(edit after)
+  saved_state.run_rules(before, after, edit tx)
+  tx.broken_rule is none
+}
+
+test "only its operator changes a receiver" {
+  expect is_allowed("ann", state => put_receiver(edit state, "r", "ann", 2011))
+  expect not is_allowed("bo", state => put_receiver(edit state, "r", "ann", 2011))
+  expect not is_allowed("bo", state => put_receiver(edit state, "r", "bo"))
+  expect not is_allowed("bo", state => put_receiver(edit state, "new", "ann"))
+}
+
+test "a fleet has at most 10,000 receivers" {
+  expect is_allowed("ann", state => for i in 2..=10_000 { put_receiver(edit state, "{i}", "ann") })
+  expect not is_allowed("ann", state => {
+    for i in 2..=10_001 { put_receiver(edit state, "{i}", "ann") }
+  })
+}
