@@ -9,10 +9,16 @@ import server/auth
 import server/config
 import server/http
 import server/members
+import server/private_rows
 import server/saved_state
+import ./access
 import ./accounts
 import ./receivers
 import ./state { database }
+
+// A stored row can only be read through these functions. That trusts sign-in, and doesn't hide
+// keys, counts or what's in an index.
+claim never uses private_rows.read_as except [access.viewer_for]
 
 fn add_routes(edit router: http.Router<Text>) {
   accounts.add_routes(edit router)

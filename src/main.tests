@@ -41,6 +41,28 @@ test "a pivot has to be a date whose whole window has dates" {
   })
 }
 
+test "a receiver shows its window, and only to its operator" {
+  with_server(() => {
+    (ann, bo) = (sign_up("ann"), sign_up("bo"))
+    id = register(ann, "2019-04-10").text_at("id")
+    shown = ann.get("/receivers/{id}")
+    expect shown.json_at("window") == `{"first_day":"2019-04-07","last_day":"2038-11-20"}`
+    expect bo.get("/receivers/{id}").status() == 404
+    expect bo.get("/receivers").int_at("receivers.size") == 0
+  })
+}
+
+test "a fleet is listed in pages, oldest first" {
+  with_server(() => {
+    ann = sign_up("ann")
+    for name in ["a", "b", "c"] { _ = register(ann, "2010-06-15", name) }
+    first = ann.get("/receivers?limit=2")
+    expect first.text_at("receivers.0.name") == "a" and first.text_at("receivers.1.name") == "b"
+    second = ann.get("/receivers?limit=2&from={first.text_at("next")}")
+    expect second.text_at("receivers.0.name") == "c" and second.json_at("next") == "null"
+  })
+}
+
 // Creates one operator and their fleet. The tests that use it find each route by themselves.
 fn set_up_customer(name: Str) -> Customer {
   (operator, spare) = (sign_up(name), log_in(name))

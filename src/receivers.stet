@@ -3,15 +3,26 @@ import json { Json }
 import server/http { Created, Reply, Request, Response, SignedIn }
 import server/private_rows { Private }
 import server/verbs { Verbs }
+import ./access
+import ./paging { PageQuery }
 import ./state { database, Name, Receiver }
 import ./weeks { Pivot }
 
-pub fn add_routes(edit router: http.Router<Text>) { router.write("POST /receivers", register) }
+pub fn add_routes(edit router: http.Router<Text>) {
+  router.write("POST /receivers", register)
+  router.read("GET /receivers", list)
+  router.read("GET /receivers/:id", show)
+}
 
-data ReceiverResponse is Json { id: Text, name: Text, pivot: Pivot }
+data ReceiverResponse is Json { id: Text, name: Text, pivot: Pivot, window: weeks.Window }
 
 fn response_for(id: Str, receiver: Receiver) -> ReceiverResponse {
-  ReceiverResponse { id, name: receiver.name, pivot: receiver.pivot }
+  ReceiverResponse {
+    id,
+    name: receiver.name,
+    pivot: receiver.pivot,
+    window: weeks.window(receiver.pivot),
+  }
 }
 
 data NewReceiver is Json { name: Name, pivot: Pivot }
@@ -22,5 +33,26 @@ fn register(caller: SignedIn<Text>, request: Request, new: NewReceiver) -> Respo
     receiver = Receiver { name: new.name, pivot: new.pivot }
     state.receivers.insert(id, Private(tx.user_id, receiver))
     Created(response_for(id, receiver)).respond()
+  })
+}
+
+data ReceiversResponse { receivers: List<ReceiverResponse>, next: Text? }
+ReceiversResponse is Json { writes_null = true }
+
+fn list(caller: SignedIn<Text>, request: Request, query: PageQuery) -> ReceiversResponse {
+  database.read(request, state => {
+    viewer = access.viewer_for(caller)
+    fleet = state.receivers.all_with_key(it => it.operator, viewer.operator())
+    page = fleet.page(query.from, query.limit, (id, stored) => {
+      response_for(id, try viewer.read(stored))
+    })
+
+    ReceiversResponse { receivers: page.items, next: page.next }
+  })
+}
+
+fn show(caller: SignedIn<Text>, request: Request, id: Str) -> ReceiverResponse {
+  database.read(request, state => {
+    response_for(id, access.receiver(state, access.viewer_for(caller), id))
   })
 }

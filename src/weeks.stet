@@ -3,7 +3,7 @@
 import time { Date, TimeOfDay }
 
 // Week 0 began on Sunday, January 6, 1980. This is that day, counted from January 1, 1970.
-const first_day = 3_657
+const epoch_day = 3_657
 
 // The last Saturday whose whole window ends within the year 9999, as a date has to.
 const last_pivot_day = 2_925_729
@@ -13,7 +13,7 @@ const seconds_per_day = 86_400
 
 // A receiver's window is the 1024 weeks that begin with the week of this date.
 pub type Pivot = Date
-  where first_day <= it.day_number() <= last_pivot_day, "must be from 1980-01-06 to 9980-05-17"
+  where epoch_day <= it.day_number() <= last_pivot_day, "must be from 1980-01-06 to 9980-05-17"
 
 // The two numbers that a receiver reports.
 pub type WeekCount = Int where 0 <= it <= 1023
@@ -25,7 +25,21 @@ pub type FullWeek = Int where 0 <= it <= 418_461
 // The claims use this. It's written apart from the code, so that a slip there fails the proof.
 pub spec fn week_of(date: Date) -> Int { (date.day_number() - 3_657).floor_div(7) }
 
-fn first_week(pivot: Pivot) -> FullWeek { (pivot.day_number() - first_day) / 7 }
+fn first_week(pivot: Pivot) -> FullWeek { (pivot.day_number() - epoch_day) / 7 }
+
+// The first and last days that a reading can resolve to.
+pub data Window { first_day: Date, last_day: Date }
+
+pub fn window(pivot: Pivot) -> Window {
+  claim week_of(result.first_day) == week_of(pivot) and result.first_day.weekday() == 7
+  claim time.days_between(result.first_day, result.last_day) == 1024 * 7 - 1
+
+  start = epoch_day + first_week(pivot) * 7
+  Window {
+    first_day: Date.from_day_number(start),
+    last_day: Date.from_day_number(start + window_weeks * 7 - 1),
+  }
+}
 
 // Returns the one week in the pivot's window that a receiver would report as `count`.
 pub fn full_week(pivot: Pivot, count: WeekCount) -> FullWeek {
@@ -50,7 +64,7 @@ pub fn resolve(pivot: Pivot, count: WeekCount, seconds: SecondsIntoWeek) -> Reso
   week = full_week(pivot, count)
   Resolved {
     full_week: week,
-    date: Date.from_day_number(first_day + week * 7 + seconds / seconds_per_day),
+    date: Date.from_day_number(epoch_day + week * 7 + seconds / seconds_per_day),
     time: TimeOfDay.from_ms_since_midnight((seconds % seconds_per_day) * 1000),
   }
 }
