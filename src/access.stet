@@ -4,6 +4,7 @@
 import error
 import server/http
 import server/private_rows { Private, Reader }
+import server/saved_state { Tx }
 import ./state { Receiver, State }
 
 // The operator who is asking.
@@ -13,6 +14,13 @@ pub fn viewer_for(caller: http.SignedIn<Text>) -> Viewer {
   claim result.reader.owner == caller.id
 
   Viewer { reader: private_rows.read_as(caller.id) }
+}
+
+// Who a change is for. Use this inside a change, so that a proof of the rules knows it too.
+pub fn writer_for(tx: Tx) -> Viewer {
+  claim result.reader.owner == tx.user_id
+
+  Viewer { reader: private_rows.read_as(tx.user_id) }
 }
 
 pub fn Viewer.operator(self) -> Str { @reader.owner }

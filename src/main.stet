@@ -18,7 +18,11 @@ import ./state { database }
 
 // A stored row can only be read through these functions. That trusts sign-in, and doesn't hide
 // keys, counts or what's in an index.
-claim never uses private_rows.read_as except [access.viewer_for]
+claim never uses private_rows.read_as except [
+  access.viewer_for,
+  access.writer_for,
+  state.State.rules,
+]
 
 fn add_routes(edit router: http.Router<Text>) {
   accounts.add_routes(edit router)

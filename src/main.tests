@@ -1,8 +1,9 @@
 // These tests run the real server on a simulated network, disk and clock.
 import json
+import tasks
 import server/access_test { Customer }
 import server/request_search
-import server/scenarios { Reply, TestClient, anonymous, as_user }
+import server/scenarios { Reply, TestClient, anonymous, as_user, checkpoint }
 
 with scenarios
 
@@ -19,6 +20,10 @@ fn log_in(name: Str) -> TestClient {
 
 fn register(operator: TestClient, pivot: Str, name: Str = "rover") -> Reply {
   operator.post("/receivers", json.object().put("name", name).put("pivot", pivot).finish())
+}
+
+fn move_pivot(operator: TestClient, id: Str, pivot: Str) -> Reply {
+  operator.put("/receivers/{id}/pivot", json.object().put("pivot", pivot).finish())
 }
 
 test "an operator registers a receiver with a pivot" {
@@ -63,10 +68,40 @@ test "a fleet is listed in pages, oldest first" {
   })
 }
 
+test "a pivot moves forward, and an earlier one is refused, even by a day" {
+  with_server(() => {
+    ann = sign_up("ann")
+    id = register(ann, "2010-06-15").text_at("id")
+    since = checkpoint()
+    expect move_pivot(ann, id, "2020-01-01").text_at("window.first_day") == "2019-12-29"
+    expect since.was_logged("pivot set receiver=\"{id}\" pivot=\"2020-01-01\"")
+
+    refused = move_pivot(ann, id, "2019-12-31")
+    expect refused.status() == 409 and refused.text_at("error") == "earlier_pivot"
+    expect since.was_logged("pivot refused receiver=\"{id}\" pivot=\"2019-12-31\"")
+    expect move_pivot(sign_up("bo"), id, "2030-01-01").status() == 404
+    expect ann.get("/receivers/{id}").text_at("pivot") == "2020-01-01"
+
+    expect move_pivot(ann, id, "2020-01-01").status() == 200
+  })
+}
+
+test "when several moves race, the latest pivot wins" {
+  with_server(() => {
+    ann = sign_up("ann")
+    id = register(ann, "2010-06-15").text_at("id")
+    pivots = ["2012-01-01", "2020-01-01", "2015-01-01"]
+    replies = simulate(only: [], () => tasks.map_index(3, i => move_pivot(ann, id, pivots[i])))
+    expect replies[1].status() == 200
+    expect ann.get("/receivers/{id}").text_at("pivot") == "2020-01-01"
+  })
+}
+
 // Creates one operator and their fleet. The tests that use it find each route by themselves.
 fn set_up_customer(name: Str) -> Customer {
   (operator, spare) = (sign_up(name), log_in(name))
-  _ = register(operator, "2010-06-15", "{name}'s rover")
+  id = register(operator, "2010-06-15", "{name}'s rover").text_at("id")
+  _ = move_pivot(operator, id, "2011-01-01")
   Customer { people: [operator], leavers: [(spare, spare.new_request("POST", "/logout", ""))] }
 }
 

@@ -1,5 +1,7 @@
 // The routes by which operators manage their receivers.
+import error
 import json { Json }
+import logging
 import server/http { Created, Reply, Request, Response, SignedIn }
 import server/private_rows { Private }
 import server/verbs { Verbs }
@@ -12,6 +14,7 @@ pub fn add_routes(edit router: http.Router<Text>) {
   router.write("POST /receivers", register)
   router.read("GET /receivers", list)
   router.read("GET /receivers/:id", show)
+  router.write("PUT /receivers/:id/pivot", move_pivot)
 }
 
 data ReceiverResponse is Json { id: Text, name: Text, pivot: Pivot, window: weeks.Window }
@@ -55,4 +58,25 @@ fn show(caller: SignedIn<Text>, request: Request, id: Str) -> ReceiverResponse {
   database.read(request, state => {
     response_for(id, access.receiver(state, access.viewer_for(caller), id))
   })
+}
+
+data NewPivot is Json { pivot: Pivot }
+
+fn move_pivot(caller: SignedIn<Text>, request: Request, id: Str, new: NewPivot) -> Response {
+  fields: List<(LogLine, LogLine)> = [("receiver", "{id}"), ("pivot", "{new.pivot}")]
+  response = database.write(request, caller, (state, tx) => {
+    var receiver = access.receiver(state, access.writer_for(tx), id)
+    if not receiver.move_pivot(new.pivot) {
+      fail error.conflict("A pivot can only move forward.", code: "earlier_pivot")
+    }
+
+    state.receivers.put(id, Private(tx.user_id, receiver))
+    http.json_of(200, response_for(id, receiver))
+  }) catch e {
+    if e.code == "earlier_pivot" { logging.warn("pivot refused", fields) }
+    fail e
+  }
+
+  if not response.is_repeat { logging.info("pivot set", fields) }
+  response
 }

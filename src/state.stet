@@ -9,6 +9,16 @@ pub type Name = Text where 1 <= it.char_count() <= 200
 
 pub data Receiver { name: Name, pivot: Pivot }
 
+// Returns false if `pivot` is too early. The same date is accepted, so that a retry succeeds.
+pub fn Receiver.move_pivot(edit self, pivot: Pivot) -> Bool {
+  claim result == (pivot.day_number() >= old @pivot.day_number())
+  claim @pivot == if result { pivot } else { old @pivot }
+
+  if pivot < @pivot { return false }
+  @pivot = pivot
+  true
+}
+
 pub data ReceiverIndexes { operator: store.Index<Text> }
 
 pub ReceiverIndexes is store.Indexes<Text, Private<Receiver>> {
@@ -39,6 +49,19 @@ pub State is saved_state.Stored {
       and receivers.all_new_values(before.receivers, row => row.owner, id => id == tx.user_id)
     kept_own_receivers = tx.keeps_rule("only its operator changes a receiver", only_own_receivers)
     proved require kept_own_receivers
+
+    // Removing a receiver and adding it again would be a way back, so that's ruled out too.
+    pivots_move_forward = receivers.all_changes(before.receivers, (_, old_row, new_row) => {
+      earlier = old_row else return true
+      later = new_row else return false
+      reader = private_rows.read_as(earlier.owner)
+      earlier.read(reader) is some(was)
+        and later.read(reader) is some(now)
+        and was.pivot <= now.pivot
+    })
+
+    kept_pivots = tx.keeps_rule("a pivot only moves forward", pivots_move_forward)
+    proved require kept_pivots
 
     // A request may go over a quota, so this has a message, which is sent with a 409.
     fleet_fits = receivers.all_new_values(

@@ -25,6 +25,11 @@ test "only its operator changes a receiver" {
   expect not is_allowed("bo", state => put_receiver(edit state, "new", "ann"))
 }
 
+test "a pivot only moves forward" {
+  expect not is_allowed("ann", state => put_receiver(edit state, "r", "ann", 2009))
+  expect not is_allowed("ann", state => state.receivers.remove("r"))
+}
+
 test "a fleet has at most 10,000 receivers" {
   expect is_allowed("ann", state => for i in 2..=10_000 { put_receiver(edit state, "{i}", "ann") })
   expect not is_allowed("ann", state => {
