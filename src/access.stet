@@ -1,11 +1,14 @@
 // Who may reach what. Handlers look inside rows only through these functions, and don't test the
-// caller themselves. An operator reaches their own fleet and no other.
+// caller themselves. An operator reaches their own fleet and no other, and a receiver can only
+// add to its own readings.
 
 import error
+import server/api_keys
 import server/http
 import server/private_rows { Private, Reader }
 import server/saved_state { Tx }
-import ./state { Receiver, State }
+import ./state { database, Receiver, State }
+import ./weeks { Pivot }
 
 // The operator who is asking.
 pub check Viewer { reader: Reader }
@@ -36,4 +39,20 @@ pub fn Viewer.read<T: Copy + Owned>(self, stored: Private<T>) -> T? {
 pub fn receiver(state: State, viewer: Viewer, id: Str) -> Receiver {
   stored = error.found(state.receivers.get(id))
   error.found(viewer.read(stored))
+}
+
+// The receiver whose key signed the request in. The store checks the key again in each change.
+pub check Device { pub receiver_id: Text }
+
+pub fn device_for(caller: http.SignedIn<Text>) -> Device {
+  receiver_id = api_keys.team_of(database.members(), caller)
+    else fail error.forbidden("This needs a receiver's key.")
+  Device { receiver_id }
+}
+
+// A device gets no Viewer, which would read the whole fleet, but only what a new reading needs.
+pub fn Device.operator_and_pivot(self, state: State) -> (Text, Pivot) {
+  stored = state.receivers.get(@receiver_id) else panic("a receiver is never removed")
+  own = stored.read(private_rows.read_as(stored.owner)) else panic("its owner can read it")
+  (stored.owner, own.pivot)
 }

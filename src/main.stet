@@ -11,8 +11,11 @@ import server/http
 import server/members
 import server/private_rows
 import server/saved_state
+import server/saved_state_disk
 import ./access
 import ./accounts
+import ./device_keys
+import ./readings
 import ./receivers
 import ./state { database }
 
@@ -21,12 +24,15 @@ import ./state { database }
 claim never uses private_rows.read_as except [
   access.viewer_for,
   access.writer_for,
+  access.Device.operator_and_pivot,
   state.State.rules,
 ]
 
 fn add_routes(edit router: http.Router<Text>) {
   accounts.add_routes(edit router)
   receivers.add_routes(edit router)
+  device_keys.add_routes(edit router)
+  readings.add_routes(edit router)
   router.health("/healthz", () => true)
 }
 
@@ -42,7 +48,7 @@ fn main() {
 
   // Check the settings first, since opening the data may upgrade it, and that can't be undone.
   http_config.validate(host)
-  with saved_state.Store = database.open() {
+  with saved_state.Store = saved_state_disk.open(database) {
     cores.each(config.core_count(port), _ => {
       http.serve(
         host,

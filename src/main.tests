@@ -3,7 +3,7 @@ import json
 import tasks
 import server/access_test { Customer }
 import server/request_search
-import server/scenarios { Reply, TestClient, anonymous, as_user, checkpoint }
+import server/scenarios { Reply, TestClient, anonymous, as_user, checkpoint, move_clock }
 
 with scenarios
 
@@ -24,6 +24,21 @@ fn register(operator: TestClient, pivot: Str, name: Str = "rover") -> Reply {
 
 fn move_pivot(operator: TestClient, id: Str, pivot: Str) -> Reply {
   operator.put("/receivers/{id}/pivot", json.object().put("pivot", pivot).finish())
+}
+
+// Issues the receiver a new key, and returns a client that sends it.
+fn device(operator: TestClient, id: Str) -> TestClient {
+  as_user("device").with_login(operator.post("/receivers/{id}/key", `{}`), token_at: "key")
+}
+
+fn post_reading(rover: TestClient, week: Int, seconds: Int = 0) -> Reply {
+  rover.post("/readings", json.object().put("week", week).put("seconds", seconds).finish())
+}
+
+// Registers a receiver, and returns its id and a client that sends its key.
+fn add_rover(operator: TestClient, pivot: Str, name: Str = "rover") -> (Text, TestClient) {
+  id = register(operator, pivot, name).text_at("id")
+  (id, device(operator, id))
 }
 
 test "an operator registers a receiver with a pivot" {
@@ -97,12 +112,110 @@ test "when several moves race, the latest pivot wins" {
   })
 }
 
+test "only its operator issues a receiver's key, and the key can't act as them" {
+  with_server(() => {
+    ann = sign_up("ann")
+    id = register(ann, "2010-06-15").text_at("id")
+    rover = device(ann, id)
+    expect sign_up("bo").post("/receivers/{id}/key", `{}`).status() == 404
+    expect ann.post("/receivers/{"x".repeat(4_000)}/key", `{}`).status() == 404
+    expect move_pivot(rover, id, "2020-01-01").status() == 401
+    expect rover.post("/receivers/{id}/key", `{}`).status() == 401
+    expect post_reading(rover, 404).status() == 201
+  })
+}
+
+test "an old session needs the password to issue a key" {
+  with_server(() => {
+    ann = sign_up("ann")
+    id = register(ann, "2010-06-15").text_at("id")
+    move_clock(11m)
+    expect ann.post("/receivers/{id}/key", `{}`).status() == 403
+    expect ann.post("/receivers/{id}/key", `{"password":"ann password"}`).status() == 201
+  })
+}
+
+test "a reading is resolved against its own receiver's pivot" {
+  with_server(() => {
+    ann = sign_up("ann")
+    (id, rover) = add_rover(ann, "2020-01-01")
+    (_, old_rover) = add_rover(ann, "2000-01-01")
+    reply = post_reading(rover, 404, 390_896)
+    expect reply.status() == 201 and reply.int_at("full_week") == 2452
+    expect reply.text_at("date") == "2027-01-07" and reply.text_at("time") == "12:34:56"
+    expect post_reading(old_rover, 404, 390_896).text_at("date") == "2007-05-24"
+
+    listed = ann.get("/receivers/{id}/readings")
+    expect listed.int_at("readings.size") == 1 and listed.json_at("readings.0") == reply.body
+  })
+}
+
+test "a reading that's out of range is refused, logged and not stored" {
+  with_server(() => {
+    ann = sign_up("ann")
+    (id, rover) = add_rover(ann, "2020-01-01")
+    refused = [
+      (`{"week":1024,"seconds":0}`, "week"),
+      (`{"week":-1,"seconds":0}`, "week"),
+      (`{"week":18446744073709551616,"seconds":0}`, "week"),
+      (`{"week":0,"seconds":604800}`, "seconds"),
+      (`{"week":0,"seconds":-1}`, "seconds"),
+      (`{"week":0,"seconds":0.5}`, "seconds"),
+      (`{"week":0}`, "seconds"),
+    ]
+    for (body, field) in refused {
+      since = checkpoint()
+      reply = rover.post("/readings", body)
+      expect reply.status() == 400 and reply.text_at("field") == field
+      expect since.log_lines().any(line => {
+        line.contains("reading refused receiver=\"{id}\"") and line.contains(field)
+      })
+    }
+
+    expect ann.get("/receivers/{id}/readings").int_at("readings.size") == 0
+    expect post_reading(rover, 0, 0).status() == 201
+    expect post_reading(rover, 1023, 604_799).status() == 201
+  })
+}
+
+test "only a receiver's current key posts its readings, and only its operator sees them" {
+  with_server(() => {
+    ann = sign_up("ann")
+    (id, old_key) = add_rover(ann, "2020-01-01")
+    rover = device(ann, id)
+    expect post_reading(rover, 404).status() == 201
+    expect post_reading(old_key, 404).status() == 401
+    expect post_reading(anonymous(), 404).status() == 401
+    expect post_reading(ann, 404).status() == 401
+    expect rover.get("/receivers/{id}/readings").status() == 401
+    expect sign_up("bo").get("/receivers/{id}/readings").status() == 404
+  })
+}
+
+test "moving a pivot changes the dates of later readings only" {
+  with_server(() => {
+    ann = sign_up("ann")
+    (id, rover) = add_rover(ann, "2000-01-01")
+    earlier = post_reading(rover, 404)
+    expect move_pivot(ann, id, "2020-01-01").status() == 200
+    expect post_reading(rover, 404).text_at("date") == "2027-01-03"
+
+    listed = ann.get("/receivers/{id}/readings")
+    expect listed.json_at("readings.1") == earlier.body and earlier.text_at("date") == "2007-05-20"
+  })
+}
+
 // Creates one operator and their fleet. The tests that use it find each route by themselves.
 fn set_up_customer(name: Str) -> Customer {
   (operator, spare) = (sign_up(name), log_in(name))
   id = register(operator, "2010-06-15", "{name}'s rover").text_at("id")
   _ = move_pivot(operator, id, "2011-01-01")
-  Customer { people: [operator], leavers: [(spare, spare.new_request("POST", "/logout", ""))] }
+  rover = device(operator, id)
+  _ = post_reading(rover, 590)
+  Customer {
+    people: [operator, rover],
+    leavers: [(spare, spare.new_request("POST", "/logout", ""))],
+  }
 }
 
 test "each route keeps operators apart" {

@@ -3,7 +3,7 @@
 import server/private_rows { Private }
 import server/saved_state { Tx }
 import server/store
-import ./weeks { Pivot }
+import ./weeks { Pivot, SecondsIntoWeek, WeekCount }
 
 pub type Name = Text where 1 <= it.char_count() <= 200
 
@@ -25,10 +25,16 @@ pub ReceiverIndexes is store.Indexes<Text, Private<Receiver>> {
   fn add_keys(edit self, _id: Text, stored: Private<Receiver>) { @operator.add(stored.owner) }
 }
 
+// What a receiver reported, and the pivot that it had then. The date is worked out from these.
+pub data Reading { week: WeekCount, seconds: SecondsIntoWeek, received_at: Moment, pivot: Pivot }
+
 // Each row's owner is an operator, and handlers can only look inside one through access.stet.
 pub type State {
   pub receivers: store.Table<Text, Private<Receiver>, store.InMemory, ReceiverIndexes> =
     store.Table(),
+
+  // By the receiver's id and the reading's. These only ever grow, so they aren't kept in memory.
+  pub readings: store.Table<(Text, Text), Private<Reading>, store.OnDisk> = store.Table(),
 }
 
 pub State is store.Tables
@@ -36,6 +42,14 @@ pub State is store.Tables
 pub const database = saved_state.Database<State>.new()
 
 const max_receivers = 10_000
+const max_readings = 20_000_000  // That's about two a minute, for a whole window.
+
+// Whether each receiver whose readings changed has at most `limit` of them.
+fn readings_fit(before: State, after: State, limit: Int) -> Bool {
+  after.readings.all_changes(before.readings, ((receiver_id, _), _, _) => {
+    after.readings.count_under(receiver_id) <= limit
+  })
+}
 
 pub State is saved_state.Stored {
   keeps_members = true
@@ -43,7 +57,7 @@ pub State is saved_state.Stored {
   // This runs after every change. If a rule is broken, nothing is saved.
   fn rules(before: State, after: State, edit tx: Tx) {
     // A new table won't compile until it's listed here.
-    State { receivers } = after
+    State { receivers, readings } = after
 
     only_own_receivers = receivers.all_old_rows(before.receivers, row => row.owner == tx.user_id)
       and receivers.all_new_values(before.receivers, row => row.owner, id => id == tx.user_id)
@@ -63,7 +77,24 @@ pub State is saved_state.Stored {
     kept_pivots = tx.keeps_rule("a pivot only moves forward", pivots_move_forward)
     proved require kept_pivots
 
-    // A request may go over a quota, so this has a message, which is sent with a 409.
+    readings_are_fixed = readings.all_old_rows(before.readings, _ => false)
+    kept_readings = tx.keeps_rule("a reading is never changed or removed", readings_are_fixed)
+    proved require kept_readings
+
+    matches_receiver = readings.all_changes(before.readings, ((receiver_id, _), _, new_row) => {
+      added = new_row else return true
+      stored = receivers.get(receiver_id) else return false
+      reader = private_rows.read_as(stored.owner)
+      added.read(reader) is some(reading)
+        and stored.read(reader) is some(receiver)
+        and reading.pivot == receiver.pivot
+    })
+
+    kept_match =
+      tx.keeps_rule("a new reading has its receiver's operator and pivot", matches_receiver)
+    proved require kept_match
+
+    // A request may go over a quota, so these have a message, which is sent with a 409.
     fleet_fits = receivers.all_new_values(
       before.receivers,
       row => row.owner,
@@ -73,6 +104,11 @@ pub State is saved_state.Stored {
       "a fleet is within its quota",
       fleet_fits,
       message: "You have too many receivers.",
+    )
+    tx.guard_rule(
+      "a receiver is within its quota",
+      readings_fit(before, after, max_readings),
+      message: "This receiver has too many readings.",
     )
   }
 }

@@ -70,7 +70,7 @@ pub fn resolve(pivot: Pivot, count: WeekCount, seconds: SecondsIntoWeek) -> Reso
 }
 
 // A week begins at midnight on Sunday, which is 7 to `weekday`.
-spec fn ms_into_week(date: Date, time_of_day: TimeOfDay) -> Int {
+pub spec fn ms_into_week(date: Date, time_of_day: TimeOfDay) -> Int {
   (date.weekday() % 7) * 86_400_000 + time_of_day.ms_since_midnight()
 }
 

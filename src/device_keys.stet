@@ -1,0 +1,39 @@
+// Each receiver has one key of its own, with which it posts readings.
+import json
+import server/account
+import server/api_keys
+import server/http { Request, Response, SignedIn }
+import server/members
+import server/verbs { Verbs }
+import ./access
+import ./state { database }
+
+pub fn add_routes(edit router: http.Router<Text>) {
+  router.with(members.slow, group => group.write("POST /receivers/:id/key", issue))
+}
+
+// A key outlasts the session that made it, so an older session has to send the password too.
+const password_grace = 10m
+
+// Makes a new key, and ends the one that the receiver had. To server/api_keys, a receiver is a
+// team. It adds the key's text to the response as "key", and stores only its hash.
+fn issue(caller: SignedIn<Text>, request: Request, id: Str) -> Response {
+  password = account.password_if_sent(request)
+  api_keys.create(
+    request,
+    caller,
+    password,
+    "device key",
+    database,
+    password_grace,
+    (state, tx, new_key) => {
+      _ = access.receiver(state, access.writer_for(tx), id)
+      for key in api_keys.list(tx.members, :team(id)) {
+        if key.id != new_key.id { api_keys.revoke(edit tx, :team(id), key.id) }
+      }
+
+      http.json(201, json.object().put("receiver", id).finish())
+    },
+    rights: :team(id),
+  )
+}

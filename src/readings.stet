@@ -1,0 +1,99 @@
+// The routes by which receivers post readings, and operators see them.
+import json { Json }
+import logging
+import time { Date, TimeOfDay }
+import server/http { Created, Later, Reply, Request, Response, SignedIn }
+import server/private_rows { Private }
+import server/verbs { Verbs }
+import ./access
+import ./paging { PageQuery }
+import ./state { database, Reading }
+import ./weeks { Pivot, SecondsIntoWeek, WeekCount }
+
+pub fn add_routes(edit router: http.Router<Text>) {
+  // A receiver may hang up without waiting for the reply, and a busy server still has to save it.
+  for_devices = http.Options { caller_kinds: ["team_key"], slow: :finish }
+  router.with(for_devices, group => group.write("POST /readings", post))
+  router.read("GET /receivers/:id/readings", list)
+}
+
+pub data ReadingResponse {
+  id: Text,
+  week: WeekCount,
+  seconds: SecondsIntoWeek,
+  received_at: Moment,
+  pivot: Pivot,
+  full_week: Int,
+  date: Date,
+  time: TimeOfDay,
+}
+
+pub ReadingResponse is Json
+
+pub fn response_for(id: Str, reading: Reading) -> ReadingResponse {
+  claim result.week == reading.week and result.seconds == reading.seconds
+  claim result.pivot == reading.pivot
+  claim weeks.week_of(result.pivot) <= result.full_week < weeks.week_of(result.pivot) + 1024
+  claim result.full_week % 1024 == result.week
+  claim weeks.week_of(result.date) == result.full_week
+  claim weeks.ms_into_week(result.date, result.time) == result.seconds * 1000
+
+  Reading { week, seconds, received_at, pivot } = reading
+  resolved = weeks.resolve(pivot, week, seconds)
+  ReadingResponse {
+    id,
+    week,
+    seconds,
+    received_at,
+    pivot,
+    full_week: resolved.full_week,
+    date: resolved.date,
+    time: resolved.time,
+  }
+}
+
+data NewReading is Json { week: WeekCount, seconds: SecondsIntoWeek }
+
+// The body is read late, so that a refusal can be logged with the receiver's id.
+fn post(caller: SignedIn<Text>, request: Request, body: Later<NewReading>) -> Response {
+  device = access.device_for(caller)
+  save(caller, request, device, body.read()) catch e {
+    // A 5xx isn't a refusal, since the reading may have been saved. The server logs those itself.
+    if e.status < 500 {
+      logging.warn("reading refused", [("receiver", "{device.receiver_id}"), ("reason", "{e}")])
+    }
+
+    fail e
+  }
+}
+
+fn save(
+  caller: SignedIn<Text>,
+  request: Request,
+  device: access.Device,
+  new: NewReading,
+) -> Response {
+  database.write(request, caller, (state, tx) => {
+    (operator, pivot) = device.operator_and_pivot(state)
+    id = tx.new_id()
+    reading = Reading { week: new.week, seconds: new.seconds, received_at: tx.now, pivot }
+    state.readings.insert((device.receiver_id, id), Private(operator, reading))
+    Created(response_for(id, reading)).respond()
+  })
+}
+
+data ReadingsResponse { readings: List<ReadingResponse>, next: Text? }
+ReadingsResponse is Json { writes_null = true }
+
+fn list(caller: SignedIn<Text>, request: Request, id: Str, query: PageQuery) -> ReadingsResponse {
+  database.read(request, state => {
+    viewer = access.viewer_for(caller)
+    _ = access.receiver(state, viewer, id)
+    newest_first = state.readings.all().under(id).reversed()
+    page = newest_first.page(query.from, query.limit, ((_, reading_id), stored) => {
+      response_for(reading_id, try viewer.read(stored))
+    })
+
+    ReadingsResponse { readings: page.items, next: page.next }
+  })
+}
