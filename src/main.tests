@@ -205,6 +205,20 @@ test "moving a pivot changes the dates of later readings only" {
   })
 }
 
+test "readings can be shown against the current pivot, which changes nothing that's stored" {
+  with_server(() => {
+    ann = sign_up("ann")
+    (id, rover) = add_rover(ann, "2000-01-01")
+    late = post_reading(rover, 404)
+    _ = move_pivot(ann, id, "2020-01-01")
+
+    shown = ann.get("/receivers/{id}/readings?pivot=current")
+    expect shown.text_at("readings.0.date") == "2027-01-03"
+    expect shown.text_at("readings.0.pivot") == "2020-01-01"
+    expect ann.get("/receivers/{id}/readings").json_at("readings.0") == late.body
+  })
+}
+
 // Creates one operator and their fleet. The tests that use it find each route by themselves.
 fn set_up_customer(name: Str) -> Customer {
   (operator, spare) = (sign_up(name), log_in(name))

@@ -6,7 +6,7 @@ import server/http { Created, Later, Reply, Request, Response, SignedIn }
 import server/private_rows { Private }
 import server/verbs { Verbs }
 import ./access
-import ./paging { PageQuery }
+import ./paging { PageSize }
 import ./state { database, Reading }
 import ./weeks { Pivot, SecondsIntoWeek, WeekCount }
 
@@ -85,13 +85,27 @@ fn save(
 data ReadingsResponse { readings: List<ReadingResponse>, next: Text? }
 ReadingsResponse is Json { writes_null = true }
 
-fn list(caller: SignedIn<Text>, request: Request, id: Str, query: PageQuery) -> ReadingsResponse {
+// Which pivot a list resolves its readings against: the one that each arrived under, or the one
+// that the receiver has now, which puts right any that came after its window had run out.
+type WhichPivot = original | current
+
+data ListQuery is http.Query {
+  pivot: WhichPivot = :original,
+  from: Text = "",
+  limit: PageSize = paging.usual_size,
+}
+
+fn list(caller: SignedIn<Text>, request: Request, id: Str, query: ListQuery) -> ReadingsResponse {
   database.read(request, state => {
     viewer = access.viewer_for(caller)
-    _ = access.receiver(state, viewer, id)
+    receiver = access.receiver(state, viewer, id)
     newest_first = state.readings.all().under(id).reversed()
     page = newest_first.page(query.from, query.limit, ((_, reading_id), stored) => {
-      response_for(reading_id, try viewer.read(stored))
+      reading = try viewer.read(stored)
+      match query.pivot {
+        :original => response_for(reading_id, reading)
+        :current => response_for(reading_id, Reading { ..reading, pivot: receiver.pivot })
+      }
     })
 
     ReadingsResponse { readings: page.items, next: page.next }
