@@ -219,13 +219,69 @@ test "readings can be shown against the current pivot, which changes nothing tha
   })
 }
 
+// A pivot of 2019-04-07 is in week 2048, so that window's counts run from 0 to 1023.
+test "the fleet's list has each receiver that's near the end, until its pivot has moved enough" {
+  with_server(() => {
+    ann = sign_up("ann")
+    (_, safe) = add_rover(ann, "2019-04-07", "safe")
+    (id, aging) = add_rover(ann, "2019-04-07", "aging")
+    _ = add_rover(ann, "2019-04-07", "silent")
+    (_, edge) = add_rover(ann, "2019-04-07", "edge")
+    _ = post_reading(safe, 971, 604_799)
+    for week in [1000, 1023, 5] { _ = post_reading(aging, week) }
+    _ = post_reading(edge, 972)
+
+    first = ann.get("/near-end?limit=1")
+    expect first.text_at("receivers.0.receiver.name") == "aging"
+    expect first.int_at("receivers.0.weeks_left") == 0
+    expect first.text_at("receivers.0.reading.date") == "2038-11-14"
+    second = ann.get("/near-end?limit=1&from={first.text_at("next")}")
+    expect second.text_at("receivers.0.receiver.name") == "edge"
+      and second.json_at("next") == "null"
+
+    expect ann.get("/near-end?weeks=53").int_at("receivers.size") == 3
+    expect ann.get("/near-end?weeks=0").status() == 400
+    expect sign_up("bo").get("/near-end").int_at("receivers.size") == 0
+
+    _ = move_pivot(ann, id, "2019-04-14")
+    expect ann.get("/near-end").int_at("receivers.0.weeks_left") == 1
+    _ = move_pivot(ann, id, "2030-01-01")
+    left = ann.get("/near-end")
+    expect left.int_at("receivers.size") == 1
+      and left.text_at("receivers.0.receiver.name") == "edge"
+  })
+}
+
+test "a receiver's readings near the end are listed nearest first, across a rollover" {
+  with_server(() => {
+    ann = sign_up("ann")
+
+    // This window's last count is 1, and the one before its last three is 1022.
+    (id, rover) = add_rover(ann, "2019-04-21")
+    for (week, seconds) in [(0, 9), (2, 0), (1, 5), (1022, 0), (1023, 0), (1, 6), (1, 6)] {
+      _ = post_reading(rover, week, seconds)
+    }
+
+    var seen = List<(Int, Int)>(), from = ""
+    loop {
+      page = ann.get("/receivers/{id}/near-end?weeks=3&limit=1&from={from}")
+      seen.push((page.int_at("readings.0.weeks_left"), page.int_at("readings.0.reading.seconds")))
+      if page.json_at("next") == "null" { break }
+      from = page.text_at("next")
+    }
+
+    expect seen == [(0, 6), (0, 6), (0, 5), (1, 9), (2, 0)]
+    expect ann.get("/receivers/{id}/near-end?weeks=1024").int_at("readings.size") == 7
+  })
+}
+
 // Creates one operator and their fleet. The tests that use it find each route by themselves.
 fn set_up_customer(name: Str) -> Customer {
   (operator, spare) = (sign_up(name), log_in(name))
   id = register(operator, "2010-06-15", "{name}'s rover").text_at("id")
   _ = move_pivot(operator, id, "2011-01-01")
   rover = device(operator, id)
-  _ = post_reading(rover, 590)
+  _ = post_reading(rover, 590)  // That's near the end of its window.
   Customer {
     people: [operator, rover],
     leavers: [(spare, spare.new_request("POST", "/logout", ""))],

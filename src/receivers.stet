@@ -17,9 +17,9 @@ pub fn add_routes(edit router: http.Router<Text>) {
   router.write("PUT /receivers/:id/pivot", move_pivot)
 }
 
-data ReceiverResponse is Json { id: Text, name: Text, pivot: Pivot, window: weeks.Window }
+pub data ReceiverResponse is Json { id: Text, name: Text, pivot: Pivot, window: weeks.Window }
 
-fn response_for(id: Str, receiver: Receiver) -> ReceiverResponse {
+pub fn response_for(id: Str, receiver: Receiver) -> ReceiverResponse {
   ReceiverResponse {
     id,
     name: receiver.name,

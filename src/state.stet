@@ -28,13 +28,24 @@ pub ReceiverIndexes is store.Indexes<Text, Private<Receiver>> {
 // What a receiver reported, and the pivot that it had then. The date is worked out from these.
 pub data Reading { week: WeekCount, seconds: SecondsIntoWeek, received_at: Moment, pivot: Pivot }
 
+// By the receiver's id, the full week and the seconds into it.
+pub data ReadingIndexes { date: store.Index<(Text, Int, Int)> }
+
+pub ReadingIndexes is store.Indexes<(Text, Text), Private<Reading>> {
+  fn add_keys(edit self, key: (Text, Text), stored: Private<Reading>) {
+    reading = stored.read_for_index(@date)
+    @date.add((key.0, weeks.full_week(reading.pivot, reading.week), reading.seconds))
+  }
+}
+
 // Each row's owner is an operator, and handlers can only look inside one through access.stet.
 pub type State {
   pub receivers: store.Table<Text, Private<Receiver>, store.InMemory, ReceiverIndexes> =
     store.Table(),
 
   // By the receiver's id and the reading's. These only ever grow, so they aren't kept in memory.
-  pub readings: store.Table<(Text, Text), Private<Reading>, store.OnDisk> = store.Table(),
+  pub readings: store.Table<(Text, Text), Private<Reading>, store.OnDisk, ReadingIndexes> =
+    store.Table(),
 }
 
 pub State is store.Tables

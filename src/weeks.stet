@@ -27,6 +27,21 @@ pub spec fn week_of(date: Date) -> Int { (date.day_number() - 3_657).floor_div(7
 
 fn first_week(pivot: Pivot) -> FullWeek { (pivot.day_number() - epoch_day) / 7 }
 
+pub fn last_week(pivot: Pivot) -> FullWeek {
+  claim result == week_of(pivot) + 1023
+
+  first_week(pivot) + window_weeks - 1
+}
+
+// How many weeks at the end of a window count as near its end.
+pub type Margin = Int where 1 <= it <= 1024
+
+pub fn start_of_margin(pivot: Pivot, margin: Margin) -> FullWeek {
+  claim result + margin == week_of(pivot) + 1024
+
+  last_week(pivot) - margin + 1
+}
+
 // The first and last days that a reading can resolve to.
 pub data Window { first_day: Date, last_day: Date }
 

@@ -1,0 +1,85 @@
+// The routes that tell an operator whose pivot needs moving. They measure to the end of the window
+// that a receiver has now, so moving its pivot far enough takes it off the list.
+import json { Json }
+import server/http { Request, SignedIn }
+import server/store
+import server/verbs { Verbs }
+import ./access
+import ./paging { PageSize }
+import ./readings { ReadingResponse }
+import ./receivers { ReceiverResponse }
+import ./state { database, Receiver, State }
+import ./weeks { Margin }
+
+pub fn add_routes(edit router: http.Router<Text>) {
+  router.read("GET /near-end", list_receivers)
+  router.read("GET /receivers/:id/near-end", list_readings)
+}
+
+// A reading is near the end if it's in the last `weeks` weeks of the window.
+data NearEndQuery { weeks: Margin = 52, from: Text = "", limit: PageSize = paging.usual_size }
+NearEndQuery is http.Query
+
+data NearEndReading is Json { weeks_left: Int, reading: ReadingResponse }
+
+// Returns a page of one receiver's readings that are near the end, with the nearest first.
+fn page_near_end(
+  state: State,
+  viewer: access.Viewer,
+  id: Str,
+  receiver: Receiver,
+  query: NearEndQuery,
+) -> store.Page<NearEndReading> {
+  first_week = weeks.start_of_margin(receiver.pivot, query.weeks)
+  near_end = state.readings.all_by(it => it.date).under(id).from((id, first_week)).reversed()
+  near_end.page(query.from, query.limit, ((_, reading_id), stored) => {
+    reading = readings.response_for(reading_id, try viewer.read(stored))
+    NearEndReading { weeks_left: weeks.last_week(receiver.pivot) - reading.full_week, reading }
+  })
+}
+
+data ReadingsResponse { readings: List<NearEndReading>, next: Text? }
+ReadingsResponse is Json { writes_null = true }
+
+fn list_readings(
+  caller: SignedIn<Text>,
+  request: Request,
+  id: Str,
+  query: NearEndQuery,
+) -> ReadingsResponse {
+  database.read(request, state => {
+    viewer = access.viewer_for(caller)
+    page = page_near_end(state, viewer, id, access.receiver(state, viewer, id), query)
+    ReadingsResponse { readings: page.items, next: page.next }
+  })
+}
+
+data NearEndReceiver is Json {
+  receiver: ReceiverResponse,
+  weeks_left: Int,
+  reading: ReadingResponse,
+}
+
+data ReceiversResponse { receivers: List<NearEndReceiver>, next: Text? }
+ReceiversResponse is Json { writes_null = true }
+
+// Shows only each receiver's nearest reading, so that a busy receiver can't bury the others.
+fn list_receivers(
+  caller: SignedIn<Text>,
+  request: Request,
+  query: NearEndQuery,
+) -> ReceiversResponse {
+  only_nearest = NearEndQuery { weeks: query.weeks, limit: 1 }
+  database.read(request, state => {
+    viewer = access.viewer_for(caller)
+    fleet = state.receivers.all_with_key(it => it.operator, viewer.operator())
+    page = fleet.page(query.from, query.limit, (id, stored) => {
+      receiver = try viewer.read(stored)
+      found = page_near_end(state, viewer, id, receiver, only_nearest)
+      NearEndReading { weeks_left, reading } = try found.items.first()
+      NearEndReceiver { receiver: receivers.response_for(id, receiver), weeks_left, reading }
+    })
+
+    ReceiversResponse { receivers: page.items, next: page.next }
+  })
+}
