@@ -3,7 +3,9 @@ import json
 import tasks
 import server/access_test { Customer }
 import server/request_search
-import server/scenarios { Reply, TestClient, anonymous, as_user, checkpoint, move_clock }
+import server/scenarios {
+  Reply, TestClient, anonymous, as_user, checkpoint, kill, move_clock, power_loss, start,
+}
 
 with scenarios
 
@@ -272,6 +274,63 @@ test "a receiver's readings near the end are listed nearest first, across a roll
 
     expect seen == [(0, 6), (0, 6), (0, 5), (1, 9), (2, 0)]
     expect ann.get("/receivers/{id}/near-end?weeks=1024").int_at("readings.size") == 7
+  })
+}
+
+test "readings, pivots and keys survive a kill and a power loss unchanged" {
+  with_server(() => {
+    ann = sign_up("ann")
+    (id, rover) = add_rover(ann, "2000-01-01")
+    _ = post_reading(rover, 404, 1)
+    _ = move_pivot(ann, id, "2019-04-07")
+    _ = post_reading(rover, 1023, 604_799)
+    paths = ["/receivers", "/receivers/{id}/readings", "/near-end"]
+    earlier = paths.map(path => ann.get(path).body)
+    expect earlier.all(body => body.contains("2019-04-07"))
+
+    if each(true, false) { kill() } else { power_loss() }
+    start([])
+    expect paths.map(path => ann.get(path).body) == earlier
+    expect move_pivot(ann, id, "2019-04-06").status() == 409
+    expect post_reading(rover, 404).status() == 201
+  })
+}
+
+fn post_once(rover: TestClient, number: Int) -> Reply {
+  post_reading(rover.with_header("idempotency-key", "reading-{number}"), 404, number)
+}
+
+// This runs many times, with a crash, a power loss, a full disk or a failed sync at each write.
+test "whatever fails, what was acknowledged is kept and a retry isn't stored twice" {
+  set_time_limit(120s)
+  with_server(() => {
+    ann = sign_up("ann")
+    (id, rover) = add_rover(ann, "2000-01-01")
+    replies = simulate(() => tasks.map_index(3, i => {
+      if i == 2 { move_pivot(ann, id, "2020-01-01") } else { post_once(rover, i) }
+    }))
+
+    // The server is running again now. A call that was cut off has no status.
+    saved = ann.get("/receivers/{id}/readings")
+    for reply in replies[..2] {
+      if reply.end is :status(201) { expect saved.body.contains(reply.body) }
+    }
+
+    if replies[2].end is :status(200) {
+      expect ann.get("/receivers/{id}").text_at("pivot") == "2020-01-01"
+    }
+
+    for i in 0..2 { expect post_once(rover, i).status() == 201 }
+    expect ann.get("/receivers/{id}/readings").int_at("readings.size") == 2
+  })
+}
+
+test "when two keys are issued at once, just one works" {
+  with_server(() => {
+    ann = sign_up("ann")
+    id = register(ann, "2020-01-01").text_at("id")
+    rovers = simulate(only: [], () => tasks.map_index(2, _ => device(ann, id)))
+    expect rovers.map(rover => post_reading(rover, 404).status()).sorted() == [201, 401]
   })
 }
 
