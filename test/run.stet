@@ -1,0 +1,86 @@
+// Runs the built server on real sockets and files, with the largest fleet and the largest pages.
+// PROGRAM is the server's path, and URL is where it listens.
+import exec
+import json { Json }
+import settings
+import tasks
+import unix
+import web
+
+data Login is Json { name: Text, password: Text }
+data Joined is Json { token: Text }
+data NewReceiver is Json { name: Text, pivot: Text }
+data Receiver is Json { id: Text }
+data Issued is Json { key: Text }
+data Reading is Json { date: Text }
+data Flagged is Json { receiver: Receiver, weeks_left: Int, reading: Reading }
+data NearEnd is Json { receivers: List<Flagged>, next: Text? }
+
+const largest_fleet = 10_000
+const longest_name = 200
+const clients = 50
+
+// Starts the server, and waits until it says that it's ready.
+fn start() -> exec.Child {
+  program = settings.program("PROGRAM") else panic("PROGRAM isn't set")
+  options = exec.Start { output: :pipe, overrides: exec.any_environment() }
+  :started(server) = exec.start(program, options) else panic("the server didn't start")
+  if Exec.stream(server, :output)?.next() is none { panic("the server didn't start") }
+  server
+}
+
+fn client_with(token: Str, url: Url) -> web.Client {
+  web.Client { site: web.site(url), auth: web.bearer_from_secret(copy token, url) }
+}
+
+fn new_receiver() -> Text {
+  json.encode(NewReceiver { name: "é".repeat(longest_name), pivot: "2019-04-07" })
+}
+
+// Adds a receiver that has reported the last second of its window.
+fn add_aging_receiver(operator: web.Client, url: Url) {
+  id = operator.post_json<Receiver>("/receivers", new_receiver()).id
+  key = operator.post_json<Issued>("/receivers/{id}/key", `{}`).key
+  _ = client_with(key, url).post_json<Reading>("/readings", `{"week":1023,"seconds":604799}`)
+}
+
+fn all_near_end(operator: web.Client) -> List<Flagged> {
+  var found = List<Flagged>(), from = ""
+  loop {
+    page = operator.get_json<NearEnd>("/near-end?limit=1000&from={from}")
+    found.extend(page.receivers)
+    from = page.next else return found
+  }
+}
+
+fn main() {
+  url = settings.url("URL") else panic("URL isn't set")
+  var server = start()
+  login = json.encode(Login { name: "ann", password: "a long password" })
+  token = web.Client { site: web.site(url) }.post_json<Joined>("/join", login).token
+  operator = client_with(token, url)
+  _ = tasks.map_index(clients, _ => {
+    for _ in 0..largest_fleet / clients { add_aging_receiver(operator, url) }
+  })
+
+  one_more = web.Request { method: "POST", body: :bytes("application/json", new_receiver()) }
+  if operator.send("/receivers", one_more).status() != 409 { panic("the quota wasn't kept") }
+
+  // It's all really on the disk.
+  _ = exec.stop(server, :kill, 0s)
+  server = start()
+  flagged = all_near_end(operator)
+  if Set.of(flagged.map(entry => entry.receiver.id)).size != largest_fleet {
+    panic("a receiver is missing")
+  }
+
+  if not flagged.all(entry => entry.weeks_left == 0 and entry.reading.date == "2038-11-20") {
+    panic("a reading has the wrong date")
+  }
+
+  // On Windows, :term is a kill.
+  stopped = exec.stop(server, :term, 10s)
+  if stopped is not :exited(0) and Process.system() is not :windows {
+    panic("the server didn't stop cleanly")
+  }
+}
