@@ -1,47 +1,15 @@
 // These tests run the real server on a simulated network, disk and clock.
-import json
 import tasks
 import server/access_test { Customer }
 import server/request_search
 import server/scenarios {
   Reply, TestClient, anonymous, as_user, checkpoint, kill, move_clock, power_loss, start,
 }
+import ./clients { add_rover, device, log_in, move_pivot, post_reading, register, sign_up }
 
 with scenarios
 
 fn with_server(scenario: fn()) { scenarios.run(main, scenario) }
-
-fn sign_up(name: Str) -> TestClient {
-  as_user(name).with_login(anonymous().post("/join", "name={name}&password={name}+password", :form))
-}
-
-fn log_in(name: Str) -> TestClient {
-  as_user(name)
-    .with_login(anonymous().post("/login", "name={name}&password={name}+password", :form))
-}
-
-fn register(operator: TestClient, pivot: Str, name: Str = "rover") -> Reply {
-  operator.post("/receivers", json.object().put("name", name).put("pivot", pivot).finish())
-}
-
-fn move_pivot(operator: TestClient, id: Str, pivot: Str) -> Reply {
-  operator.put("/receivers/{id}/pivot", json.object().put("pivot", pivot).finish())
-}
-
-// Issues the receiver a new key, and returns a client that sends it.
-fn device(operator: TestClient, id: Str) -> TestClient {
-  as_user("device").with_login(operator.post("/receivers/{id}/key", `{}`), token_at: "key")
-}
-
-fn post_reading(rover: TestClient, week: Int, seconds: Int = 0) -> Reply {
-  rover.post("/readings", json.object().put("week", week).put("seconds", seconds).finish())
-}
-
-// Registers a receiver, and returns its id and a client that sends its key.
-fn add_rover(operator: TestClient, pivot: Str, name: Str = "rover") -> (Text, TestClient) {
-  id = register(operator, pivot, name).text_at("id")
-  (id, device(operator, id))
-}
 
 test "an operator registers a receiver with a pivot" {
   with_server(() => {

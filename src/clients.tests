@@ -1,0 +1,35 @@
+// The requests that operators and receivers send in the tests that run the whole server.
+import json
+import server/scenarios { Reply, TestClient, anonymous, as_user }
+
+pub fn sign_up(name: Str) -> TestClient {
+  as_user(name).with_login(anonymous().post("/join", "name={name}&password={name}+password", :form))
+}
+
+pub fn log_in(name: Str) -> TestClient {
+  as_user(name)
+    .with_login(anonymous().post("/login", "name={name}&password={name}+password", :form))
+}
+
+pub fn register(operator: TestClient, pivot: Str, name: Str = "rover") -> Reply {
+  operator.post("/receivers", json.object().put("name", name).put("pivot", pivot).finish())
+}
+
+pub fn move_pivot(operator: TestClient, id: Str, pivot: Str) -> Reply {
+  operator.put("/receivers/{id}/pivot", json.object().put("pivot", pivot).finish())
+}
+
+// Issues the receiver a new key, and returns a client that sends it.
+pub fn device(operator: TestClient, id: Str) -> TestClient {
+  as_user("device").with_login(operator.post("/receivers/{id}/key", `{}`), token_at: "key")
+}
+
+pub fn post_reading(rover: TestClient, week: Int, seconds: Int = 0) -> Reply {
+  rover.post("/readings", json.object().put("week", week).put("seconds", seconds).finish())
+}
+
+// Registers a receiver, and returns its id and a client that sends its key.
+pub fn add_rover(operator: TestClient, pivot: Str, name: Str = "rover") -> (Text, TestClient) {
+  id = register(operator, pivot, name).text_at("id")
+  (id, device(operator, id))
+}

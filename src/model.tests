@@ -1,0 +1,222 @@
+// Compares the server with a plain model, after drawn posts, pivot moves and restarts. The model
+// keeps every reading in a list and scans it. It's written from the spec, and shares no code with
+// the server.
+import json
+import time { Date }
+import server/scenarios { TestClient, kill, power_loss, start }
+import ./clients { add_rover, move_pivot, post_reading, sign_up }
+import ./main as registry
+
+with scenarios
+
+// Windows that end at a rollover, just after one, and far from one. Bo's is the same as Ann's
+// first, so that their readings fall in the same weeks.
+table Unit | operator: Int | first_pivot: Str {
+  ann_1    | 0             | "2019-04-07"
+  ann_2    | 0             | "2019-04-27"
+  bo_1     | 1             | "2019-04-07"
+  ann_3    | 0             | "2010-06-15"
+}
+
+// Where in its receiver's current window a drawn reading falls.
+table Place      | weeks_left: Int {
+  last_week      | 0
+  second_to_last | 1
+  just_near      | 51
+  just_far       | 52
+  first_week     | 1023
+}
+
+table Second | into_week: Int {
+  first      | 0
+  midweek    | 390_896
+  last       | 604_799
+}
+
+table Move   | days: Int {
+  back_a_day | -1
+  stay       | 0
+  a_day      | 1
+  a_week     | 7
+  a_year     | 357
+  a_window   | 7_168
+}
+
+type Count = Int where 0 <= it <= 1023
+
+type Action =
+  | post_at(Unit, Place, Second)
+  | post(Unit, Count, Second)
+  | move(Unit, Move)
+  | restart(Stop)
+
+type Stop = sigterm | crash | power_cut
+type Actions = List<Action> where it.size <= 24
+
+// Days and weeks are counted from 1980-01-06, when week 0 began.
+data Posted { id: Text, week: Int, seconds: Int, body: Text }
+
+data Rover {
+  id: Text,
+  operator: Int,
+  client: TestClient,
+  pivot_day: Int,
+  posted: List<Posted> = [],
+}
+
+fn date_of(text: Str) -> Date { Date.parse(text) else panic("that's a date") }
+
+fn day_text(day: Int) -> Text {
+  "{date_of("1980-01-06").plus_days(day) else panic("that's long before 9999")}"
+}
+
+fn Rover.last_week(self) -> Int { @pivot_day / 7 + 1023 }
+
+fn Rover.post(edit self, count: Int, seconds: Int) {
+  var week = @pivot_day / 7
+  while week % 1024 != count { week += 1 }
+
+  reply = post_reading(@client, count, seconds)
+  expect reply.status() == 201 and reply.int_at("full_week") == week
+  expect reply.int_at("week") == count and reply.int_at("seconds") == seconds
+  expect reply.text_at("date") == day_text(week * 7 + seconds / 86_400)
+  @posted.push(Posted { id: reply.text_at("id"), week, seconds, body: reply.body })
+}
+
+// A reading in a list of those near the end, with the JSON that was sent when it was posted.
+data Near { weeks_left: Int, reading: Text }
+
+// The nearest is first. Of two with the same time, that's the one that came later.
+fn Rover.near_end(self, margin: Int) -> List<Near> {
+  by_date = @posted.sorted_by(posted => (posted.week, posted.seconds)).reversed()
+  by_date
+    .map(posted => Near { weeks_left: @last_week() - posted.week, reading: posted.body })
+    .filter(near => near.weeks_left < margin)
+}
+
+// Follows `next` to a list's end, and returns its items.
+fn read_list(operator: TestClient, path: Str, name: Str, limit: Int) -> List<json.Doc> {
+  var items = List<json.Doc>(), from = ""
+  loop {
+    page = operator.get("{path}&limit={limit}&from={from}")
+    size = page.int_at("{name}.size")
+    expect size <= limit
+    for i in 0..size { items.push(json.parse(page.json_at("{name}.{i}"))) }
+    if page.json_at("next") == "null" { return items }
+    from = page.text_at("next")
+  }
+}
+
+fn near_in(item: json.Doc) -> Near {
+  Near { weeks_left: item.at("weeks_left").int(), reading: item.at("reading").json() }
+}
+
+// Compares both lists with a scan of the fleet's readings. A margin of none is left to the server.
+fn check_near_end(operator: TestClient, fleet: [Rover], margin: Int?, limit: Int) {
+  query = if margin is some(weeks) { "weeks={weeks}" } else { "" }
+  var flagged = List<(Text, Near)>()
+  for rover in fleet {
+    near = rover.near_end(margin else 52)
+    listed = read_list(operator, "/receivers/{rover.id}/near-end?{query}", "readings", limit)
+    expect listed.map(near_in) == near
+    if near.first() is some(nearest) { flagged.push((rover.id, nearest)) }
+  }
+
+  listed = read_list(operator, "/near-end?{query}", "receivers", limit)
+  expect listed.map(item => (item.at("receiver").at("id").text(), near_in(item))) == flagged
+}
+
+fn check_stored(operator: TestClient, rover: Rover, limit: Int) {
+  expect operator.get("/receivers/{rover.id}").text_at("pivot") == day_text(rover.pivot_day)
+  listed = read_list(operator, "/receivers/{rover.id}/readings?", "readings", limit)
+  expect listed.map(item => item.root().json())
+    == rover.posted.reversed().map(posted => posted.body)
+}
+
+// The widest margin, and for each reading, the one that just takes it in and the one that just
+// leaves it out.
+fn telling_margins(fleet: [Rover]) -> List<Int> {
+  var margins = Set.of([1024])
+  for rover in fleet {
+    for near in rover.near_end(1024) { margins.extend([near.weeks_left, near.weeks_left + 1]) }
+  }
+
+  margins.keys().filter(margin => margin > 0)
+}
+
+fn play(actions: [Action], limit: Int) {
+  scenarios.run(registry.main, () => {
+    operators = [sign_up("ann"), sign_up("bo")]
+    var rovers = Unit.all.map(unit => {
+      (id, client) = add_rover(operators[unit.operator], unit.first_pivot)
+      pivot_day = time.days_between(date_of("1980-01-06"), date_of(unit.first_pivot))
+      Rover { id, operator: unit.operator, client, pivot_day }
+    })
+
+    for action in actions {
+      match action {
+        :post_at(unit, place, second) => {
+          edit rover = rovers[Int(unit)]
+          rover.post((rover.last_week() - place.weeks_left) % 1024, second.into_week)
+        }
+        :post(unit, count, second) => rovers[Int(unit)].post(count, second.into_week)
+        :move(unit, move) => {
+          edit rover = rovers[Int(unit)]
+          day = rover.pivot_day + move.days
+          reply = move_pivot(operators[rover.operator], rover.id, day_text(day))
+          expect reply.status() == if move.days < 0 { 409 } else { 200 }
+          if move.days >= 0 { rover.pivot_day = day }
+        }
+        :restart(stop) => {
+          match stop {
+            :sigterm => scenarios.send_sigterm()
+            :crash => kill()
+            :power_cut => power_loss()
+          }
+
+          start([])
+        }
+      }
+
+      for number, operator in operators {
+        check_near_end(operator, rovers.filter(rover => rover.operator == number), none, limit)
+      }
+    }
+
+    for number, operator in operators {
+      fleet = rovers.filter(rover => rover.operator == number)
+      for rover in fleet { check_stored(operator, rover, limit) }
+      for margin in telling_margins(fleet) { check_near_end(operator, fleet, margin, limit) }
+    }
+  })
+}
+
+type PageSize = Int where 1 <= it <= 3
+
+test "the lists agree with a plain scan of all readings" (actions: Actions, limit: PageSize) {
+  set_time_limit(5m)
+  play(actions, limit)
+}
+
+// Drawn runs tend to be short, so this one has a tie, a reading from before a move that's still
+// near the end, and one that a move has left behind its window.
+test "the lists agree with a plain scan as windows move past their readings" {
+  play(
+    [
+      :post_at(:ann_1, :last_week, :first),
+      :post_at(:ann_1, :last_week, :first),
+      :post_at(:ann_1, :first_week, :last),
+      :post_at(:bo_1, :last_week, :last),
+      :post_at(:ann_3, :just_near, :first),
+      :post_at(:ann_2, :just_far, :last),
+      :move(:ann_1, :a_year),
+      :post_at(:ann_1, :second_to_last, :midweek),
+      :move(:ann_2, :a_day),
+      :restart(:sigterm),
+      :move(:ann_3, :a_window),
+      :post_at(:ann_3, :just_near, :first),
+      :move(:ann_1, :back_a_day),
+    ],
+    each(1, 2),
+  )
+}
