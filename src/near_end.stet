@@ -2,14 +2,15 @@
 // that a receiver has now, so moving its pivot far enough takes it off the list.
 import json { Json }
 import server/http { Request, SignedIn }
+import server/private_rows { Private }
 import server/store
 import server/verbs { Verbs }
 import ./access
 import ./paging { PageSize }
 import ./readings { ReadingResponse }
 import ./receivers { ReceiverResponse }
-import ./state { database, Receiver, State }
-import ./weeks { Margin }
+import ./state { database, Reading, ReadingIndexes, Receiver, State }
+import ./weeks { Margin, Pivot }
 
 pub fn add_routes(edit router: http.Router<Text>) {
   router.read("GET /near-end", list_receivers)
@@ -22,6 +23,41 @@ NearEndQuery is http.Query
 
 data NearEndReading is Json { weeks_left: Int, reading: ReadingResponse }
 
+// `pivot` is the one that the receiver has now.
+fn response_for(id: Str, reading: Reading, pivot: Pivot) -> NearEndReading {
+  claim result.reading == readings.response_for(id, reading)
+  claim weeks.week_of(result.reading.date) + result.weeks_left == weeks.week_of(pivot) + 1023
+
+  shown = readings.response_for(id, reading)
+  NearEndReading { weeks_left: weeks.last_week(pivot) - shown.full_week, reading: shown }
+}
+
+// The week by which a reading is looked up and the week that's shown for it are worked out apart,
+// and it could be left off a list if they disagreed. This proves that its one key in the index is
+// its receiver with the week and seconds that are shown, and that this week is in the margin just
+// when too few are left after it. Nothing calls it.
+pub fn is_looked_up_as_shown(
+  take indexes: ReadingIndexes,
+  receiver_id: Text,
+  id: Text,
+  operator: Str,
+  reading: Reading,
+  pivot: Pivot,
+  margin: Margin,
+  any_key: (Text, Int, Int),
+) -> ProofOnly<Bool> {
+  claim result
+
+  spec had_key = indexes.date.has(any_key)
+  indexes.add_keys((receiver_id, id), Private(operator, reading))
+  NearEndReading { weeks_left, reading: shown } = response_for(id, reading, pivot)
+  is_its_key = any_key == (receiver_id, shown.full_week, shown.seconds)
+  is_in_margin = shown.full_week >= weeks.start_of_margin(pivot, margin)
+  proof_only(
+    indexes.date.has(any_key) == (had_key or is_its_key) and is_in_margin == (weeks_left < margin)
+  )
+}
+
 // Returns a page of one receiver's readings that are near the end, with the nearest first.
 fn page_near_end(
   state: State,
@@ -33,8 +69,7 @@ fn page_near_end(
   first_week = weeks.start_of_margin(receiver.pivot, query.weeks)
   near_end = state.readings.all_by(it => it.date).under(id).from((id, first_week)).reversed()
   near_end.page(query.from, query.limit, ((_, reading_id), stored) => {
-    reading = readings.response_for(reading_id, try viewer.read(stored))
-    NearEndReading { weeks_left: weeks.last_week(receiver.pivot) - reading.full_week, reading }
+    response_for(reading_id, try viewer.read(stored), receiver.pivot)
   })
 }
 
