@@ -7,7 +7,7 @@ import server/api_keys
 import server/http
 import server/private_rows { Private, Reader }
 import server/saved_state { Tx }
-import ./state { database, Receiver, State }
+import ./state { database, is_by_key_of, Receiver, State }
 import ./weeks { Pivot }
 
 // The operator who is asking.
@@ -48,6 +48,11 @@ pub fn device_for(caller: http.SignedIn<Text>) -> Device {
   receiver_id = api_keys.team_of(database.members(), caller)
     else fail error.forbidden("This needs a receiver's key.")
   Device { receiver_id }
+}
+
+// Call this in a change that adds a reading, so that a proof of the rules knows whose key it has.
+pub fn Device.confirm(self, tx: Tx) {
+  if not is_by_key_of(tx, @receiver_id) { fail error.forbidden("This needs a receiver's key.") }
 }
 
 // A device gets no Viewer, which would read the whole fleet, but only what a new reading needs.

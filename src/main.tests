@@ -302,6 +302,20 @@ test "when two keys are issued at once, just one works" {
   })
 }
 
+test "a reading that races its key's replacement is stored just if it's acknowledged" {
+  with_server(() => {
+    ann = sign_up("ann")
+    (id, rover) = add_rover(ann, "2020-01-01")
+    (posted, issued) = simulate(only: [], () => {
+      tasks.all(() => post_reading(rover, 404), () => ann.post("/receivers/{id}/key", `{}`))
+    })
+
+    stored = ann.get("/receivers/{id}/readings").int_at("readings.size")
+    expect issued.status() == 201 and (posted.status(), stored) is (201, 1) | (401, 0)
+    expect post_reading(rover, 404).status() == 401
+  })
+}
+
 // Creates one operator and their fleet. The tests that use it find each route by themselves.
 fn set_up_customer(name: Str) -> Customer {
   (operator, spare) = (sign_up(name), log_in(name))

@@ -74,6 +74,7 @@ fn save(
   new: NewReading,
 ) -> Response {
   database.write(request, caller, (state, tx) => {
+    device.confirm(tx)
     (operator, pivot) = device.operator_and_pivot(state)
     id = tx.new_id()
     reading = Reading { week: new.week, seconds: new.seconds, received_at: tx.now, pivot }

@@ -1,5 +1,6 @@
 // The stored data, and the rules that every change to it follows. Each change is synced to disk
 // before its response is sent.
+import server/api_keys
 import server/private_rows { Private }
 import server/saved_state { Tx }
 import server/store
@@ -51,6 +52,12 @@ pub type State {
 pub State is store.Tables
 
 pub const database = saved_state.Database<State>.new()
+
+// Whether the change is made with the key that the receiver has now. To server/api_keys, a receiver
+// is a team, and a caller who sends its key is named after that key.
+pub fn is_by_key_of(tx: Tx, receiver_id: Str) -> Bool {
+  api_keys.list(tx.members, :team(receiver_id)).any(key => tx.user_id == "key:{key.id}")
+}
 
 const max_receivers = 10_000
 const max_readings = 20_000_000  // That's about two a minute, for a whole window.
@@ -104,6 +111,13 @@ pub State is saved_state.Stored {
     kept_match =
       tx.keeps_rule("a new reading has its receiver's operator and pivot", matches_receiver)
     proved require kept_match
+
+    sent_by_receiver = readings.all_changes(before.readings, ((receiver_id, _), _, new_row) => {
+      new_row is none or is_by_key_of(tx, receiver_id)
+    })
+
+    kept_sender = tx.keeps_rule("only a receiver's own key adds its readings", sent_by_receiver)
+    proved require kept_sender
 
     // A request may go over a quota, so these have a message, which is sent with a 409.
     fleet_fits = receivers.all_new_values(

@@ -1,6 +1,16 @@
 // These tests break each rule in `State.rules` on purpose. The routes never do, so nothing else
 // would notice if a rule were weakened or removed.
+import json
 import time { Date }
+import server/http { Request, Response, SignedIn }
+import server/members
+import server/saved_state_disk
+import server/scenarios { TestClient, checkpoint }
+import server/verbs { Verbs }
+import ./accounts
+import ./clients { add_rover, device, sign_up }
+import ./device_keys
+import ./receivers
 
 fn pivot_in(year: Int) -> Pivot { Date.of(year, 6, 15) else panic("that's a date") }
 
@@ -49,11 +59,80 @@ test "a reading is never changed or removed" {
   expect not is_allowed("ann", state => state.readings.remove(("r", "1")))
 }
 
-test "a new reading has its receiver's operator and pivot" {
-  expect is_allowed("key:1", state => put_reading(edit state, "r", "2"))
-  expect not is_allowed("key:1", state => put_reading(edit state, "r", "2", owner: "bo"))
-  expect not is_allowed("key:1", state => put_reading(edit state, "r", "2", year: 2009))
-  expect not is_allowed("key:1", state => put_reading(edit state, "missing", "2"))
+// Only a running server can issue a key, so the rules about new readings are tested on one. It has
+// this route, which adds whatever reading it's asked to, for any caller.
+fn add_carelessly(caller: SignedIn<Text>, request: Request, id: Str, new: Forged) -> Response {
+  database.write(request, caller, (state, tx) => {
+    tx.skip_proof()
+    owner = new.owner else state.receivers.get(id)?.owner else "nobody"
+    put_reading(edit state, id, tx.new_id(), owner, new.year)
+    http.empty(204)
+  })
+}
+
+data Forged is json.Json { owner: Text?, year: Int = 2010 }
+
+fn add_careless_routes(edit router: http.Router<Text>) {
+  accounts.add_routes(edit router)
+  receivers.add_routes(edit router)
+  device_keys.add_routes(edit router)
+  router.with(http.Options { caller_kinds: ["_", "team_key"] }, group => {
+    group.write("POST /careless/:id", add_carelessly)
+  })
+}
+
+fn serve_carelessly() {
+  with saved_state.Store = saved_state_disk.open(database) {
+    http.serve(
+      "127.0.0.1",
+      scenarios.port,
+      http.Config {},
+      request => members.identify_caller(request, database.members()),
+      http.coded_errors,
+      add_careless_routes,
+      store: database.upkeep(),
+    )
+  }
+}
+
+fn careless_server() -> u8 {
+  serve_carelessly() catch _ { return 1 }
+  0
+}
+
+// Returns what the server logs as it refuses the reading, or none if that's saved.
+fn refusal(caller: TestClient, id: Str, body: Str = `{}`) -> Text? {
+  since = checkpoint()
+  status = caller.post("/careless/{id}", body).status()
+  if status == 204 { return none }
+  expect status == 500
+  since.log_lines().join("\n")
+}
+
+fn breaks(rule: Str, logged: Text?) -> Bool { logged is some(lines) and lines.contains(rule) }
+
+test "a new reading has its receiver's operator and pivot" with scenarios {
+  scenarios.run(careless_server, () => {
+    rule = "a new reading has its receiver's operator and pivot"
+    (id, rover) = add_rover(sign_up("ann"), "2010-06-15")
+    expect refusal(rover, id) is none
+    expect breaks(rule, refusal(rover, id, `{"owner":"bo"}`))
+    expect breaks(rule, refusal(rover, id, `{"year":2009}`))
+    expect breaks(rule, refusal(rover, "missing"))
+  })
+}
+
+test "only a receiver's own key adds its readings" with scenarios {
+  scenarios.run(careless_server, () => {
+    (ann, bo) = (sign_up("ann"), sign_up("bo"))
+    (id, _) = add_rover(ann, "2010-06-15")
+    (_, same_fleet) = add_rover(ann, "2010-06-15")
+    (_, other_fleet) = add_rover(bo, "2010-06-15")
+    expect refusal(device(ann, id), id) is none
+    for caller in [ann, bo, same_fleet, other_fleet] {
+      expect breaks("only a receiver's own key adds its readings", refusal(caller, id))
+    }
+  })
 }
 
 test "each receiver's readings count against its own quota" {
