@@ -7,7 +7,7 @@ import server/private_rows { Private }
 import server/verbs { Verbs }
 import ./access
 import ./paging { PageSize }
-import ./state { database, Reading }
+import ./state { database, is_by_key_of, is_reply_of_write, Reading, write_failed }
 import ./weeks { Pivot, SecondsIntoWeek, WeekCount }
 
 pub fn add_routes(edit router: http.Router<Text>) {
@@ -56,6 +56,11 @@ data NewReading is Json { week: WeekCount, seconds: SecondsIntoWeek }
 
 // The body is read late, so that a refusal can be logged with the receiver's id.
 fn post(caller: SignedIn<Text>, request: Request, body: Later<NewReading>) -> Response {
+  // A body that can be read goes to `save` as it is, and no other does.
+  claim after Later<NewReading>.read returned _ { save called }
+  claim before save(_, _, _, new) { last Later<NewReading>.read returned sent and sent == new }
+  claim if succeeds { last save returned saved and identical(result, saved) }
+
   device = access.device_for(caller)
   save(caller, request, device, body.read()) catch e {
     // A 5xx isn't a refusal, since the reading may have been saved. The server logs those itself.
@@ -73,7 +78,24 @@ fn save(
   device: access.Device,
   new: NewReading,
 ) -> Response {
+  claim if succeeds { is_reply_of_write(result) } else { write_failed() }
+
   database.write(request, caller, (state, tx) => {
+    // The receiver's key is all that it takes. That adds one reading, under that receiver and with
+    // the numbers that were sent, and the reply shows it.
+    claim succeeds == is_by_key_of(old tx, device.receiver_id)
+    claim if succeeds {
+      any id: Text {
+        key = (device.receiver_id, id)
+        (old state).readings.row(key) is none
+          and state.readings.differs_only_at((old state).readings, key)
+          and state.reading_at(key) is some(stored)
+          and stored.week == new.week
+          and stored.seconds == new.seconds
+          and identical(result, Created(response_for(id, stored)).respond())
+      }
+    }
+
     device.confirm(tx)
     (operator, pivot) = device.operator_and_pivot(state)
     id = tx.new_id()

@@ -1,6 +1,7 @@
 // The stored data, and the rules that every change to it follows. Each change is synced to disk
 // before its response is sent.
 import server/api_keys
+import server/http
 import server/private_rows { Private }
 import server/saved_state { Tx }
 import server/store
@@ -51,12 +52,29 @@ pub type State {
 
 pub State is store.Tables
 
+// The claims read rows with these two. This one is none if the receiver is someone else's.
+pub spec fn State.receiver_of(self, operator: Str, id: Text) -> Receiver? {
+  (try @receivers.row(id)).read(private_rows.read_as(operator))
+}
+
+pub spec fn State.reading_at(self, key: (Text, Text)) -> Reading? {
+  stored = try @readings.row(key)
+  stored.read(private_rows.read_as(stored.owner))
+}
+
 pub const database = saved_state.Database<State>.new()
+
+// A handler claims these, so that it can't skip its change or hide how that ended.
+pub spec fn is_reply_of_write(reply: http.Response) -> Bool {
+  last saved_state.Database.write returned saved and identical(reply, saved)
+}
+
+pub spec fn write_failed() -> Bool { saved_state.Database.write failed _ }
 
 // Whether the change is made with the key that the receiver has now. To server/api_keys, a receiver
 // is a team, and a caller who sends its key is named after that key.
 pub fn is_by_key_of(tx: Tx, receiver_id: Str) -> Bool {
-  api_keys.list(tx.members, :team(receiver_id)).any(key => tx.user_id == "key:{key.id}")
+  api_keys.list(tx.members, :team(receiver_id)).map(key => "key:{key.id}").has(tx.user_id)
 }
 
 const max_receivers = 10_000
