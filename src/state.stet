@@ -80,11 +80,17 @@ pub fn is_by_key_of(tx: Tx, receiver_id: Str) -> Bool {
 const max_receivers = 10_000
 const max_readings = 20_000_000  // That's about two a minute, for a whole window.
 
-// Whether each receiver whose readings changed has at most `limit` of them.
-fn readings_fit(before: State, after: State, limit: Int) -> Bool {
-  after.readings.all_changes(before.readings, ((receiver_id, _), _, _) => {
+// Refuses the change if a receiver whose readings changed has more than `limit` of them.
+fn guard_readings_quota(before: State, after: State, edit tx: Tx, limit: Int) {
+  readings_fit = after.readings.all_changes(before.readings, ((receiver_id, _), _, _) => {
     after.readings.count_under(receiver_id) <= limit
   })
+
+  tx.guard_rule(
+    "a receiver is within its quota",
+    readings_fit,
+    message: "This receiver has too many readings.",
+  )
 }
 
 pub State is saved_state.Stored {
@@ -92,6 +98,13 @@ pub State is saved_state.Stored {
 
   // This runs after every change. If a rule is broken, nothing is saved.
   fn rules(before: State, after: State, edit tx: Tx) {
+    // The tests can only afford a small quota on readings, so these say that every change gets that
+    // same rule, with the real number.
+    claim guard_readings_quota called
+    claim before guard_readings_quota(was, now, _, limit) {
+      identical(was, before) and identical(now, after) and limit == 20_000_000
+    }
+
     // A new table won't compile until it's listed here.
     State { receivers, readings } = after
 
@@ -148,10 +161,6 @@ pub State is saved_state.Stored {
       fleet_fits,
       message: "You have too many receivers.",
     )
-    tx.guard_rule(
-      "a receiver is within its quota",
-      readings_fit(before, after, max_readings),
-      message: "This receiver has too many readings.",
-    )
+    guard_readings_quota(before, after, edit tx, max_readings)
   }
 }

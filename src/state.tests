@@ -135,13 +135,27 @@ test "only a receiver's own key adds its readings" with scenarios {
   })
 }
 
-test "each receiver's readings count against its own quota" {
-  var state = State {}
-  for receiver_id in ["r", "s"] {
-    for id in ["1", "2"] { put_reading(edit state, receiver_id, id) }
+// Returns what the client is told if this receiver is given one more reading, when "r" has two
+// and "s" has one.
+fn quota_refusal(receiver_id: Str, limit: Int) -> (Int, Text)? {
+  var before = State {}
+  for (each_id, id) in [("r", "1"), ("r", "2"), ("s", "1")] {
+    put_reading(edit before, each_id, id)
   }
 
-  expect readings_fit(State {}, state, 2) and not readings_fit(State {}, state, 1)
+  var after = copy before, tx = saved_state.fake_tx("key:1", Moment.epoch())
+  put_reading(edit after, receiver_id, "new")
+  guard_readings_quota(before, after, edit tx, limit)
+  tx.broken_rule.map(refused => (refused.status, "{refused.text()}"))
+}
+
+test "each receiver's readings count against its own quota" {
+  too_many = some((409, "This receiver has too many readings."))
+  expect quota_refusal("r", 3) is none and quota_refusal("r", 2) == too_many
+  expect quota_refusal("s", 2) is none and quota_refusal("s", 1) == too_many
+
+  // Another receiver that's over its quota makes no difference.
+  expect quota_refusal("t", 1) is none
 }
 
 test "a fleet has at most 10,000 receivers" {
