@@ -2,6 +2,7 @@
 import json
 import server/account
 import server/api_keys
+import server/auth
 import server/http { Request, Response, SignedIn }
 import server/members
 import server/verbs { Verbs }
@@ -19,6 +20,9 @@ const password_grace = 10m
 // team. It adds the key's text to the response as "key", and stores only its hash.
 fn issue(caller: SignedIn<Text>, request: Request, id: Str) -> Response {
   password = account.password_if_sent(request)
+
+  // A key shares the idempotency keys of the one that it replaces, so a retry isn't stored twice.
+  current = api_keys.list(database.members(), :team(id)).first_where(key => not key.revoked)
   api_keys.create(
     request,
     caller,
@@ -28,12 +32,17 @@ fn issue(caller: SignedIn<Text>, request: Request, id: Str) -> Response {
     password_grace,
     (state, tx, new_key) => {
       _ = access.receiver(state, access.writer_for(tx), id)
+
+      // Another request may have issued a key since `current` was read.
       for key in api_keys.list(tx.members, :team(id)) {
-        if key.id != new_key.id { api_keys.revoke(edit tx, :team(id), key.id) }
+        if key.id != new_key.id and not key.revoked {
+          api_keys.revoke(edit tx, :team(id), key.id, keep_listed: true)
+        }
       }
 
       http.json(201, json.object().put("receiver", id).finish())
     },
     rights: :team(id),
+    replaces: current.map(key => auth.Replaces { id: key.id }),
   )
 }

@@ -293,10 +293,26 @@ test "whatever fails, what was acknowledged is kept and a retry isn't stored twi
   })
 }
 
+test "a retry is stored once, even if the receiver has had new keys since" {
+  with_server(() => {
+    ann = sign_up("ann")
+    (id, rover) = add_rover(ann, "2020-01-01")
+    first = post_once(rover, 1)
+
+    // That's more keys than the library keeps a record of.
+    rovers = List.filled_by(120, _ => device(ann, id))
+    expect rovers[..119].all(earlier => post_once(earlier, 1).status() == 401)
+    expect post_once(rovers[119], 1).body == first.body
+    expect ann.get("/receivers/{id}/readings").int_at("readings.size") == 1
+  })
+}
+
 test "when two keys are issued at once, just one works" {
+  has_key = each(false, true)
   with_server(() => {
     ann = sign_up("ann")
     id = register(ann, "2020-01-01").text_at("id")
+    if has_key { _ = device(ann, id) }
     rovers = simulate(only: [], () => tasks.map_index(2, _ => device(ann, id)))
     expect rovers.map(rover => post_reading(rover, 404).status()).sorted() == [201, 401]
   })

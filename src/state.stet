@@ -74,7 +74,8 @@ pub spec fn write_failed() -> Bool { saved_state.Database.write failed _ }
 // Whether the change is made with the key that the receiver has now. To server/api_keys, a receiver
 // is a team, and a caller who sends its key is named after that key.
 pub fn is_by_key_of(tx: Tx, receiver_id: Str) -> Bool {
-  api_keys.list(tx.members, :team(receiver_id)).map(key => "key:{key.id}").has(tx.user_id)
+  keys = api_keys.list(tx.members, :team(receiver_id))
+  keys.map(key => (key.revoked, "key:{key.id}")).has((false, tx.user_id))
 }
 
 const max_receivers = 10_000
