@@ -44,15 +44,17 @@ pub fn receiver(state: State, viewer: Viewer, id: Str) -> Receiver {
 // The receiver whose key signed the request in. The store checks the key again in each change.
 pub check Device { pub receiver_id: Text }
 
+// A key can end after it has signed a request in. That gets the same status as if it ended before.
+fn key_ended() -> error.Error { error.new(401, "This needs a receiver's current key.") }
+
 pub fn device_for(caller: http.SignedIn<Text>) -> Device {
-  receiver_id = api_keys.team_of(database.members(), caller)
-    else fail error.forbidden("This needs a receiver's key.")
+  receiver_id = api_keys.team_of(database.members(), caller) else fail key_ended()
   Device { receiver_id }
 }
 
 // Call this in a change that adds a reading, so that a proof of the rules knows whose key it has.
 pub fn Device.confirm(self, tx: Tx) {
-  if not is_by_key_of(tx, @receiver_id) { fail error.forbidden("This needs a receiver's key.") }
+  if not is_by_key_of(tx, @receiver_id) { fail key_ended() }
 }
 
 // A device gets no Viewer, which would read the whole fleet, but only what a new reading needs.
