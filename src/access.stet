@@ -41,6 +41,28 @@ pub fn receiver(state: State, viewer: Viewer, id: Str) -> Receiver {
   error.found(viewer.read(stored))
 }
 
+type Outcome = found(Receiver) | refused(error.Error)
+
+fn look_up(state: State, viewer: Viewer, id: Str) -> Outcome {
+  :found(receiver(state, viewer, id) catch refusal { return :refused(refusal) })
+}
+
+// Proves that removing someone else's receiver makes no difference to any lookup, down to the words
+// of a refusal. Nothing calls it.
+pub fn hides_other_receivers(
+  edit state: State,
+  viewer: Viewer,
+  asked_id: Str,
+  hidden_id: Str,
+) -> ProofOnly<Bool> fails nothing {
+  claim result
+
+  if state.receivers.get(hidden_id)?.owner == viewer.operator() { return proof_only(true) }
+  with_it = look_up(state, viewer, asked_id)
+  state.receivers.remove(hidden_id)
+  proof_only(identical(with_it, look_up(state, viewer, asked_id)))
+}
+
 // The receiver whose key signed the request in. The store checks the key again in each change.
 pub check Device { pub receiver_id: Text }
 

@@ -5,6 +5,7 @@ import server/request_search
 import server/scenarios {
   Reply, TestClient, anonymous, as_user, checkpoint, kill, move_clock, power_loss, start,
 }
+import server/two_worlds
 import ./clients { add_rover, device, log_in, move_pivot, post_reading, register, sign_up }
 
 with scenarios
@@ -348,6 +349,26 @@ fn set_up_customer(name: Str) -> Customer {
 test "each route keeps operators apart" {
   set_time_limit(5m)
   access_test.run(with_server, set_up_customer)
+}
+
+// Runs a scene with Ann's secret and without it, and compares all that outsiders are sent. Bo has a
+// fleet of his own, with a reading near the end.
+test "nobody else can tell what's in Ann's fleet" {
+  set_time_limit(5m)
+  secret = each("receiver", "reading", "pivot")
+  two_worlds.run(with_server, worlds => {
+    (ann, bo) = (sign_up("ann"), sign_up("bo"))
+    (id, rover) = add_rover(ann, "2019-04-07")
+    (_, bo_rover) = add_rover(bo, "2019-04-07")
+    _ = post_reading(bo_rover, 1000)
+    _ = worlds.secretly(owner: ann, outsiders: [bo, bo_rover, anonymous()], () => match secret {
+      "receiver" => register(ann, "2010-06-15", "secret rover")
+      "reading" => post_reading(rover, 1023)
+      else => move_pivot(ann, id, "2030-01-01")
+    })
+
+    worlds.also_get(["/receivers?limit=1", "/near-end?limit=1&weeks=1024"])
+  })
 }
 
 // This fails if a generated request breaks a rule in state.stet, panics or gets a 500.
