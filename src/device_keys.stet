@@ -19,6 +19,10 @@ const password_grace = 10m
 // Makes a new key, and ends the one that the receiver had. To server/api_keys, a receiver is a
 // team. It adds the key's text to the response as "key", and stores only its hash.
 fn issue(caller: SignedIn<Text>, request: Request, id: Str) -> Response {
+  claim before api_keys.create(rights: rights) {
+    rights is :team(receiver_id) and receiver_id == id
+  }
+
   password = account.password_if_sent(request)
 
   // A key shares the idempotency keys of the one that it replaces, so a retry isn't stored twice.
@@ -31,6 +35,9 @@ fn issue(caller: SignedIn<Text>, request: Request, id: Str) -> Response {
     database,
     password_grace,
     (state, tx, new_key) => {
+      // If this fails, no key is saved.
+      claim if succeeds { (old state).receiver_of((old tx).user_id, id) is not none }
+
       _ = access.receiver(state, access.writer_for(tx), id)
 
       // Another request may have issued a key since `current` was read.

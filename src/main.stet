@@ -5,6 +5,7 @@
 import cores
 import settings
 import system
+import server/api_keys
 import server/auth
 import server/config
 import server/http
@@ -28,6 +29,9 @@ claim never uses private_rows.read_as except [
   access.Device.operator_and_pivot,
   state.State.rules,
 ]
+
+// Whoever has a receiver's key can add its readings, so only one route makes keys.
+claim never uses api_keys.add except [device_keys.issue]
 
 fn add_routes(edit router: http.Router<Text>) {
   accounts.add_routes(edit router)
