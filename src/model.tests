@@ -220,3 +220,18 @@ test "the lists agree with a plain scan as windows move past their readings" {
     each(1, 2),
   )
 }
+
+// Nor do drawn runs give one receiver many readings.
+test "the lists agree with a plain scan when one receiver fills many pages" {
+  set_time_limit(2m)
+  var actions = List<Action>()
+  for move in [Move.a_week, :a_year] {
+    for second in Second.all {
+      for place in Place.all { actions.push(:post_at(:ann_2, place, second)) }
+    }
+
+    actions.push(:move(:ann_2, move))
+  }
+
+  play(actions, 2)
+}
