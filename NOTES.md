@@ -18,10 +18,11 @@
 - A window begins on the Sunday of its pivot's week, so a reading can be dated up to six days before the pivot itself.
 - Pivots are compared by day, so an earlier day of the same week is refused. The same day is accepted and changes nothing.
 - A pivot is from 1980-01-06 to 9980-05-17, so that every day of its window has a four-digit year.
+- The near-end lists go by the date that a reading was given when it arrived, and not by the one that `?pivot=current` shows.
 - Seconds are whole numbers. A fraction is refused, and not rounded.
 - The server's clock plays no part in resolving. So a receiver that was silent through the end of its window isn't listed as near the end, and its later readings resolve 1024 weeks early until its pivot is moved.
 - A receiver's name has 1 to 200 characters, and needn't be unique.
 - An operator may have 10,000 receivers, and a receiver 20,000,000 readings. One more gets 409.
 - Receivers, readings and accounts can't be deleted. To retire a receiver, issue it a new key and don't install it.
-- Another operator's receiver gets 404. A receiver's key on an operator's route gets 401, and so does an operator's token on `POST /readings`.
+- Another operator's receiver gets 404. A receiver's key on an operator's route gets 401, and so does an operator's token on `POST /readings`. A key that has been replaced gets 401, even if that happens while its request is running.
 - A reading that's turned away before its receiver is known, as for a bad key, or whose body is over 64 KiB, isn't logged with a receiver's id.
