@@ -319,6 +319,63 @@ test "when two keys are issued at once, just one works" {
   })
 }
 
+// Returns the reply to Ann's request for a key, which is held up at its password while `meanwhile`
+// runs with a newer session of hers.
+fn issue_slowly(ann: TestClient, id: Str, meanwhile: concurrent fn(TestClient)) -> Reply {
+  move_clock(11m)
+  newer = log_in("ann")
+
+  // After five wrong passwords, the next has to wait.
+  for _ in 0..5 {
+    _ = ann.post("/receivers/{id}/key", `{"password":"not her password"}`)
+  }
+
+  (reply, _) = tasks.all(
+    () => ann.post("/receivers/{id}/key", `{"password":"ann password"}`),
+    () => {
+      _ = tasks.sleep(100ms)
+      meanwhile(newer)
+    },
+  )
+
+  reply
+}
+
+test "a request for a key succeeds, however many others overtake it" {
+  with_server(() => {
+    ann = sign_up("ann")
+    (id, _) = add_rover(ann, "2020-01-01")
+
+    // That's more keys than the library keeps a record of.
+    slow = issue_slowly(ann, id, newer => for _ in 0..120 { _ = device(newer, id) })
+    expect slow.status() == 201
+    expect post_reading(as_user("device").with_login(slow, token_at: "key"), 404).status() == 201
+  })
+}
+
+test "a retry is stored once, even if its receiver's first two keys were asked for together" {
+  with_server(() => {
+    ann = sign_up("ann")
+    id = register(ann, "2020-01-01").text_at("id")
+    slow =
+      issue_slowly(ann, id, newer => { expect post_once(device(newer, id), 1).status() == 201 })
+    expect post_once(as_user("device").with_login(slow, token_at: "key"), 1).status() == 201
+    expect ann.get("/receivers/{id}/readings").int_at("readings.size") == 1
+  })
+}
+
+test "another operator who asks for a key gets 404, even as that key is being replaced" {
+  with_server(() => {
+    (ann, bo) = (sign_up("ann"), sign_up("bo"))
+    (id, _) = add_rover(ann, "2020-01-01")
+    (_, refused) = simulate(only: [], () => {
+      tasks.all(() => device(ann, id), () => bo.post("/receivers/{id}/key", `{}`))
+    })
+
+    expect refused.status() == 404
+  })
+}
+
 test "a reading that races its key's replacement is stored just if it's acknowledged" {
   with_server(() => {
     ann = sign_up("ann")
