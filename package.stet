@@ -8,3 +8,6 @@ limits src/main.stet
   may edit ($DATA or data) including $MORE_DATA
   // Otherwise a route could excuse itself from the proofs of `State.rules`.
   nobody may use saved_state.Tx.skip_proof
+  // Keys that are read outside a change may be out of date by the time that it runs. These modules
+  // only read them, and the accounts, to tell who is calling, which the change checks again.
+  only src/main, src/access, src/accounts may use saved_state.Database.members

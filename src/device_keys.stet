@@ -23,6 +23,11 @@ fn issue(caller: SignedIn<Text>, request: Request, id: Str) -> Response {
     rights is :team(receiver_id) and receiver_id == id
   }
 
+  // A receiver's keys aren't touched until it's known to be the caller's, so no refusal can tell an
+  // outsider about them.
+  claim before api_keys.list { access.receiver(id: id) returned _ }
+  claim before api_keys.add { access.receiver(id: id) returned _ }
+
   password = account.password_if_sent(request)
 
   // A key shares the idempotency keys of the one that it replaces, so a retry isn't stored twice.

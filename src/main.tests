@@ -428,6 +428,41 @@ test "nobody else can tell what's in Ann's fleet" {
   })
 }
 
+// Those two send one request at a time. Here Bo tries every route that names a receiver, just as
+// something changes Ann's.
+test "another operator's receiver looks missing, even while it changes" {
+  set_time_limit(5m)
+  change = each("key", "reading", "pivot")
+  with_server(() => {
+    (ann, bo) = (sign_up("ann"), sign_up("bo"))
+    (id, rover) = add_rover(ann, "2019-04-07")
+    routes = scenarios.served_routes().filter(((_, path)) => path.contains(":id"))
+    expect routes.size >= 5
+    (_, replies) = simulate(only: [], () => {
+      tasks.all(
+        () => match change {
+          "key" => ann.post("/receivers/{id}/key", `{}`)
+          "reading" => post_reading(rover, 1023)
+          else => move_pivot(ann, id, "2020-01-01")
+        },
+        () => tasks.map_index(routes.size, i => try_route(bo, routes[i], id)),
+      )
+    })
+
+    for i, route in routes {
+      expect replies[i].0 == 404 and replies[i] == try_route(bo, route, "0".repeat(id.size))
+    }
+  })
+}
+
+// Returns the reply's status and body.
+fn try_route(caller: TestClient, route: (Text, Text), id: Str) -> (Int, Text) {
+  (method, path) = route
+  body = if method == "GET" { "" } else { `{"pivot":"2030-01-01"}` }
+  reply = caller.call(method, path.replace(":id", id), body)
+  (reply.status(), reply.body)
+}
+
 // This fails if a generated request breaks a rule in state.stet, panics or gets a 500.
 test "no sequence of requests breaks a rule" (seed: request_search.Seed) {
   request_search.run(with_server, seed, set_up_customer)
