@@ -1,4 +1,5 @@
 // How operators sign up, log in and log out.
+import server/account
 import server/http { Anyone, NoLimit, Request, Response, SignedIn }
 import server/members
 import server/verbs { Verbs }
@@ -25,4 +26,9 @@ fn log_in(_: Anyone<NoLimit>, request: Request) -> Response {
 
 fn log_out(caller: SignedIn<Text>, request: Request) -> Response {
   members.log_out(request, caller, database)
+}
+
+// Fails unless the caller logged in less than `grace` ago, or has sent their password.
+pub fn confirm_caller(caller: SignedIn<Text>, request: Request, grace: Duration) {
+  members.confirm_caller(request, caller, account.password_if_sent(request), database, grace)
 }
