@@ -72,6 +72,18 @@ test "a pivot moves forward, and an earlier one is refused, even by a day" {
   })
 }
 
+test "a move that's saved but cut off is logged when it's retried" {
+  with_server(() => {
+    ann = sign_up("ann")
+    id = register(ann, "2010-06-15").text_at("id")
+    once = ann.with_header("idempotency-key", "move")
+    since = checkpoint()
+    _ = simulate(() => move_pivot(once, id, "2020-01-01"))
+    expect move_pivot(once, id, "2020-01-01").status() == 200
+    expect since.was_logged("pivot set receiver=\"{id}\" pivot=\"2020-01-01\"")
+  })
+}
+
 test "when several moves race, the latest pivot wins" {
   with_server(() => {
     ann = sign_up("ann")
