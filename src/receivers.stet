@@ -83,6 +83,7 @@ spec fn may_move(own: Receiver?, to: Pivot) -> Bool {
 
 fn move_pivot(caller: SignedIn<Text>, request: Request, id: Str, new: NewPivot) -> Response {
   claim if succeeds { is_reply_of_write(result) } else { write_failed() }
+  claim if succeeds { logging.info called }
 
   fields: List<(LogLine, LogLine)> = [("receiver", "{id}"), ("pivot", "{new.pivot}")]
   response = database.write(request, caller, (state, tx) => {
