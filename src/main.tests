@@ -84,6 +84,20 @@ test "a move that's saved but cut off is logged when it's retried" {
   })
 }
 
+test "the log tells a repeat from a move, so that a pivot doesn't seem to go back" {
+  with_server(() => {
+    ann = sign_up("ann")
+    id = register(ann, "2010-06-15").text_at("id")
+    once = ann.with_header("idempotency-key", "move")
+    since = checkpoint()
+    _ = move_pivot(once, id, "2020-01-01")
+    _ = move_pivot(ann, id, "2021-01-01")
+    _ = move_pivot(once, id, "2020-01-01")
+    expect since.log_lines().filter_map(line => line.cut_text("pivot=").1.map(rest => copy rest))
+      == [`"2020-01-01"`, `"2021-01-01"`, `"2020-01-01" repeat=true`]
+  })
+}
+
 test "when several moves race, the latest pivot wins" {
   with_server(() => {
     ann = sign_up("ann")

@@ -85,7 +85,7 @@ fn move_pivot(caller: SignedIn<Text>, request: Request, id: Str, new: NewPivot) 
   claim if succeeds { is_reply_of_write(result) } else { write_failed() }
   claim if succeeds { logging.info called }
 
-  fields: List<(LogLine, LogLine)> = [("receiver", "{id}"), ("pivot", "{new.pivot}")]
+  var fields: List<(LogLine, LogLine)> = [("receiver", "{id}"), ("pivot", "{new.pivot}")]
   response = database.write(request, caller, (state, tx) => {
     // Its operator can set any pivot that isn't earlier. That's stored as it was sent, and nothing
     // else about any receiver changes.
@@ -110,6 +110,8 @@ fn move_pivot(caller: SignedIn<Text>, request: Request, id: Str, new: NewPivot) 
     fail e
   }
 
-  if not response.is_repeat { logging.info("pivot set", fields) }
+  // A repeat is logged too, since the first request may have been cut off just after it saved.
+  if response.is_repeat { fields.push(("repeat", "true")) }
+  logging.info("pivot set", fields)
   response
 }
