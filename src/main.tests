@@ -128,6 +128,7 @@ test "an old session needs the password to issue a key" {
     id = register(ann, "2010-06-15").text_at("id")
     move_clock(11m)
     expect ann.post("/receivers/{id}/key", `{}`).status() == 403
+    expect ann.post("/receivers/{id}/key", `{"password":"not her password"}`).status() == 403
     expect ann.post("/receivers/{id}/key", `{"password":"ann password"}`).status() == 201
   })
 }
@@ -331,6 +332,31 @@ test "a retry is stored once, even if the receiver has had new keys since" {
     expect rovers[..119].all(earlier => post_once(earlier, 1).status() == 401)
     expect post_once(rovers[119], 1).body == first.body
     expect ann.get("/receivers/{id}/readings").int_at("readings.size") == 1
+  })
+}
+
+test "a retry is recognized for a day, and after that it's a new reading" {
+  with_server(() => {
+    ann = sign_up("ann")
+    (id, rover) = add_rover(ann, "2020-01-01")
+    first = post_once(rover, 1)
+    move_clock(23h + 59m)
+    expect post_once(rover, 1).body == first.body
+    move_clock(2m)
+    expect post_once(rover, 1).text_at("id") != first.text_at("id")
+    expect ann.get("/receivers/{id}/readings").int_at("readings.size") == 2
+  })
+}
+
+test "a repeated request for a key doesn't show one, or end the one that it made" {
+  with_server(() => {
+    ann = sign_up("ann")
+    id = register(ann, "2020-01-01").text_at("id")
+    once = ann.with_header("idempotency-key", "issue")
+    rover = device(once, id)
+    repeat = once.post("/receivers/{id}/key", `{}`)
+    expect repeat.status() == 409 and repeat.text_at("error") == "already_done"
+    expect post_reading(rover, 404).status() == 201
   })
 }
 
