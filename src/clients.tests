@@ -1,6 +1,13 @@
 // The requests that operators and receivers send in the tests that run the whole server.
 import json
-import server/scenarios { Reply, TestClient, anonymous, as_user }
+import time
+import server/scenarios { Reply, TestClient, anonymous, as_user, checkpoint, move_clock }
+
+// Sets the server's clock. A long step forward ends the operators' sessions.
+pub fn set_clock(date: Str, time_of_day: Str = "12:00:00") {
+  to = time.parse("{date}T{time_of_day}Z") else panic("that's a time")
+  move_clock(to - Moment.from_ms(checkpoint().at))
+}
 
 pub fn sign_up(name: Str) -> TestClient {
   as_user(name).with_login(anonymous().post("/join", "name={name}&password={name}+password", :form))

@@ -6,7 +6,9 @@ import server/scenarios {
   Reply, TestClient, anonymous, as_user, checkpoint, kill, move_clock, power_loss, start,
 }
 import server/two_worlds
-import ./clients { add_rover, device, log_in, move_pivot, post_reading, register, sign_up }
+import ./clients {
+  add_rover, device, log_in, move_pivot, post_reading, register, set_clock, sign_up,
+}
 
 with scenarios
 
@@ -250,6 +252,97 @@ test "the fleet's list has each receiver that's near the end, until its pivot ha
   })
 }
 
+// Sets the clock to a Thursday in week 2452, and signs Ann up.
+fn ann_on_january_7() -> TestClient {
+  set_clock("2027-01-07")
+  sign_up("ann")
+}
+
+// Returns each listed receiver's `weeks_left_today`.
+fn left_today(page: Reply) -> List<Int> {
+  List.filled_by(page.int_at("receivers.size"), i => page.int_at("receivers.{i}.weeks_left_today"))
+}
+
+fn first_has_no_reading(page: Reply) -> Bool {
+  page.json_at("receivers.0.weeks_left") == "null" and page.json_at("receivers.0.reading") == "null"
+}
+
+test "a receiver whose window has run out is listed, until its pivot has moved enough" {
+  with_server(() => {
+    ann = ann_on_january_7()
+    (id, rover) = add_rover(ann, "2007-01-01")
+    expect post_reading(rover, 404, 390_896).text_at("date") == "2007-05-24"
+    listed = ann.get("/near-end")
+    expect left_today(listed) == [-21] and first_has_no_reading(listed)
+    expect listed.json_at("receivers.0.receiver") == ann.get("/receivers/{id}").body
+    expect ann.get("/receivers/{id}/near-end").body == `{"readings":[],"next":null}`
+
+    _ = move_pivot(ann, id, "2007-09-01")
+    expect left_today(ann.get("/near-end")) == [13]
+    _ = move_pivot(ann, id, "2026-01-01")
+    expect left_today(ann.get("/near-end")) == []
+  })
+}
+
+test "receivers with no readings and no key are listed by when their windows end" {
+  with_server(() => {
+    ann = ann_on_january_7()
+    for pivot in ["2007-05-26", "2007-05-27", "2008-05-24", "2008-05-25"] {
+      _ = register(ann, pivot)
+    }
+
+    expect left_today(ann.get("/near-end")) == [-1, 0, 51]
+    expect left_today(ann.get("/near-end?weeks=53")) == [-1, 0, 51, 52]
+    expect left_today(ann.get("/near-end?weeks=1")) == [-1, 0]
+    expect left_today(sign_up("bo").get("/near-end")) == []
+
+    first = ann.get("/near-end?limit=1")
+    second = ann.get("/near-end?limit=1&from={first.text_at("next")}")
+    third = ann.get("/near-end?limit=1&from={second.text_at("next")}")
+    expect left_today(first) == [-1] and left_today(second) == [0] and left_today(third) == [51]
+    expect third.json_at("next") == "null"
+  })
+}
+
+test "a receiver is listed once, and with its reading only if that's near the end" {
+  with_server(() => {
+    ann = ann_on_january_7()
+    (_, rover) = add_rover(ann, "2008-01-01")
+    posted = post_reading(rover, 400)
+    expect posted.text_at("date") == "2026-12-06"
+    listed = ann.get("/near-end")
+    expect left_today(listed) == [31] and listed.int_at("receivers.0.weeks_left") == 35
+    expect listed.json_at("receivers.0.reading") == posted.body
+
+    narrower = ann.get("/near-end?weeks=32")
+    expect left_today(narrower) == [31] and first_has_no_reading(narrower)
+    expect left_today(ann.get("/near-end?weeks=31")) == []
+  })
+}
+
+test "a reading near the end lists its receiver, however long its window has to run" {
+  with_server(() => {
+    ann = ann_on_january_7()
+    (_, rover) = add_rover(ann, "2026-01-01")
+    posted = post_reading(rover, 350)
+    expect posted.text_at("date") == "2045-08-06"
+    listed = ann.get("/near-end")
+    expect left_today(listed) == [970] and listed.int_at("receivers.0.weeks_left") == 0
+    expect listed.json_at("receivers.0.reading") == posted.body
+  })
+}
+
+test "a receiver joins the list at midnight on Sunday, with nothing written" {
+  with_server(() => {
+    ann = ann_on_january_7()
+    _ = register(ann, "2008-05-25")
+    set_clock("2027-01-09", "23:59:59")
+    expect left_today(ann.get("/near-end")) == []
+    set_clock("2027-01-10", "00:00:00")
+    expect left_today(ann.get("/near-end")) == [51]
+  })
+}
+
 test "a receiver's readings near the end are listed nearest first, across a rollover" {
   with_server(() => {
     ann = sign_up("ann")
@@ -461,10 +554,11 @@ test "each route keeps operators apart" {
 }
 
 // Runs a scene with Ann's secret and without it, and compares all that outsiders are sent. Bo has a
-// fleet of his own, with a reading near the end.
+// fleet of his own, with a reading near the end. A receiver from 2000 has a window that has run
+// out.
 test "nobody else can tell what's in Ann's fleet" {
   set_time_limit(5m)
-  secret = each("receiver", "reading", "pivot")
+  secret = each("receiver", "old receiver", "reading", "pivot")
   two_worlds.run(with_server, worlds => {
     (ann, bo) = (sign_up("ann"), sign_up("bo"))
     (id, rover) = add_rover(ann, "2019-04-07")
@@ -472,6 +566,7 @@ test "nobody else can tell what's in Ann's fleet" {
     _ = post_reading(bo_rover, 1000)
     _ = worlds.secretly(owner: ann, outsiders: [bo, bo_rover, anonymous()], () => match secret {
       "receiver" => register(ann, "2010-06-15", "secret rover")
+      "old receiver" => register(ann, "2000-01-01", "secret rover")
       "reading" => post_reading(rover, 1023)
       else => move_pivot(ann, id, "2030-01-01")
     })

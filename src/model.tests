@@ -1,10 +1,10 @@
-// Compares the server with a plain model, after drawn posts, pivot moves and restarts. The model
-// keeps every reading in a list and scans it. It's written from the spec, and shares no code with
-// the server.
+// Compares the server with a plain model, after drawn posts, pivot moves, changes of the clock and
+// restarts. The model keeps every reading in a list and scans it. It's written from the spec, and
+// shares no code with the server.
 import json
 import time { Date }
 import server/scenarios { TestClient, kill, power_loss, start }
-import ./clients { add_rover, move_pivot, post_reading, sign_up }
+import ./clients { add_rover, log_in, move_pivot, post_reading, set_clock, sign_up }
 import ./main as registry
 
 with scenarios
@@ -33,6 +33,16 @@ table Second | into_week: Int {
   last       | 604_799
 }
 
+// Where the clock is set to, as days before the last day of a receiver's current window.
+table Today     | days_left: Int {
+  window_begins | 7_167
+  still_far     | 364
+  newly_near    | 363
+  last_day      | 0
+  just_run_out  | -1
+  long_run_out  | -20_000
+}
+
 table Move   | days: Int {
   back_a_day | -1
   stay       | 0
@@ -48,6 +58,7 @@ type Action =
   | post_at(Unit, Place, Second)
   | post(Unit, Count, Second)
   | move(Unit, Move)
+  | set_clock(Unit, Today)
   | restart(Stop)
 
 type Stop = sigterm | crash | power_cut
@@ -65,6 +76,8 @@ data Rover {
 }
 
 fn date_of(text: Str) -> Date { Date.parse(text) else panic("that's a date") }
+
+fn day_of(text: Str) -> Int { time.days_between(date_of("1980-01-06"), date_of(text)) }
 
 fn day_text(day: Int) -> Text {
   "{date_of("1980-01-06").plus_days(day) else panic("that's long before 9999")}"
@@ -111,19 +124,34 @@ fn near_in(item: json.Doc) -> Near {
   Near { weeks_left: item.at("weeks_left").int(), reading: item.at("reading").json() }
 }
 
+// A receiver in the fleet's list.
+data Flagged { id: Text, weeks_left_today: Int, nearest: Near? }
+
+fn flagged_in(item: json.Doc) -> Flagged {
+  has_nulls = item.at("weeks_left").json() == "null" and item.at("reading").json() == "null"
+  Flagged {
+    id: item.at("receiver").at("id").text(),
+    weeks_left_today: item.at("weeks_left_today").int(),
+    nearest: if has_nulls { none } else { near_in(item) },
+  }
+}
+
 // Compares both lists with a scan of the fleet's readings. A margin of none is left to the server.
-fn check_near_end(operator: TestClient, fleet: [Rover], margin: Int?, limit: Int) {
+fn check_near_end(operator: TestClient, fleet: [Rover], today: Int, margin: Int?, limit: Int) {
   query = if margin is some(weeks) { "weeks={weeks}" } else { "" }
-  var flagged = List<(Text, Near)>()
+  var flagged = List<Flagged>()
   for rover in fleet {
     near = rover.near_end(margin else 52)
     listed = read_list(operator, "/receivers/{rover.id}/near-end?{query}", "readings", limit)
     expect listed.map(near_in) == near
-    if near.first() is some(nearest) { flagged.push((rover.id, nearest)) }
+    weeks_left_today = rover.last_week() - today / 7
+    if not near.is_empty() or weeks_left_today < (margin else 52) {
+      flagged.push(Flagged { id: rover.id, weeks_left_today, nearest: near.first() })
+    }
   }
 
   listed = read_list(operator, "/near-end?{query}", "receivers", limit)
-  expect listed.map(item => (item.at("receiver").at("id").text(), near_in(item))) == flagged
+  expect listed.map(flagged_in) == flagged
 }
 
 fn check_stored(operator: TestClient, rover: Rover, limit: Int) {
@@ -133,24 +161,27 @@ fn check_stored(operator: TestClient, rover: Rover, limit: Int) {
     == rover.posted.reversed().map(posted => posted.body)
 }
 
-// The widest margin, and for each reading, the one that just takes it in and the one that just
-// leaves it out.
-fn telling_margins(fleet: [Rover]) -> List<Int> {
+// The widest margin, and for each reading and each receiver, the one that just takes it in and the
+// one that just leaves it out.
+fn telling_margins(fleet: [Rover], today: Int) -> List<Int> {
   var margins = Set.of([1024])
   for rover in fleet {
     for near in rover.near_end(1024) { margins.extend([near.weeks_left, near.weeks_left + 1]) }
+    weeks_left_today = rover.last_week() - today / 7
+    margins.extend([weeks_left_today, weeks_left_today + 1])
   }
 
-  margins.keys().filter(margin => margin > 0)
+  margins.keys().filter(margin => 1 <= margin <= 1024)
 }
 
 fn play(actions: [Action], limit: Int) {
   scenarios.run(registry.main, () => {
-    operators = [sign_up("ann"), sign_up("bo")]
+    var today = day_of("2027-01-07")
+    set_clock(day_text(today))
+    var operators = [sign_up("ann"), sign_up("bo")]
     var rovers = Unit.all.map(unit => {
       (id, client) = add_rover(operators[unit.operator], unit.first_pivot)
-      pivot_day = time.days_between(date_of("1980-01-06"), date_of(unit.first_pivot))
-      Rover { id, operator: unit.operator, client, pivot_day }
+      Rover { id, operator: unit.operator, client, pivot_day: day_of(unit.first_pivot) }
     })
 
     for action in actions {
@@ -167,6 +198,11 @@ fn play(actions: [Action], limit: Int) {
           expect reply.status() == if move.days < 0 { 409 } else { 200 }
           if move.days >= 0 { rover.pivot_day = day }
         }
+        :set_clock(unit, to) => {
+          today = rovers[Int(unit)].last_week() * 7 + 6 - to.days_left
+          set_clock(day_text(today))
+          operators = [log_in("ann"), log_in("bo")]
+        }
         :restart(stop) => {
           match stop {
             :sigterm => scenarios.send_sigterm()
@@ -179,14 +215,17 @@ fn play(actions: [Action], limit: Int) {
       }
 
       for number, operator in operators {
-        check_near_end(operator, rovers.filter(rover => rover.operator == number), none, limit)
+        fleet = rovers.filter(rover => rover.operator == number)
+        check_near_end(operator, fleet, today, none, limit)
       }
     }
 
     for number, operator in operators {
       fleet = rovers.filter(rover => rover.operator == number)
       for rover in fleet { check_stored(operator, rover, limit) }
-      for margin in telling_margins(fleet) { check_near_end(operator, fleet, margin, limit) }
+      for margin in telling_margins(fleet, today) {
+        check_near_end(operator, fleet, today, margin, limit)
+      }
     }
   })
 }
@@ -221,7 +260,17 @@ test "the lists agree with a plain scan as windows move past their readings" {
   )
 }
 
-// Nor do drawn runs give one receiver many readings.
+// The same count is posted at each setting of the clock, and has to get the same date.
+test "the lists agree with a plain scan as the clock passes a window's end, and goes back" {
+  var actions = List<Action>()
+  for today in Today.all[..] + [:window_begins] {
+    actions.extend([:set_clock(:ann_1, today), :post(:ann_2, 404, :midweek)])
+  }
+
+  play(actions, 1)
+}
+
+// Drawn runs seldom give one receiver many readings.
 test "the lists agree with a plain scan when one receiver fills many pages" {
   set_time_limit(2m)
   var actions = List<Action>()

@@ -1,6 +1,7 @@
 // The routes that tell an operator whose pivot needs moving. They measure to the end of the window
 // that a receiver has now, so moving its pivot far enough takes it off the list.
 import json { Json }
+import time { Date }
 import server/http { Request, SignedIn }
 import server/private_rows { Private }
 import server/store
@@ -89,10 +90,47 @@ fn list_readings(
   })
 }
 
-data NearEndReceiver is Json {
+// `weeks_left` and `reading` are none if the receiver has no reading near the end.
+data NearEndReceiver {
   receiver: ReceiverResponse,
-  weeks_left: Int,
-  reading: ReadingResponse,
+  weeks_left: Int?,
+  reading: ReadingResponse?,
+  weeks_left_today: Int,
+}
+
+NearEndReceiver is Json { writes_null = true }
+
+// Returns none if the receiver isn't listed. `nearest` is its nearest reading within the margin.
+fn entry_for(
+  id: Str,
+  receiver: Receiver,
+  nearest: NearEndReading?,
+  today: Date,
+  margin: Margin,
+) -> NearEndReceiver? {
+  spec left = weeks.week_of(receiver.pivot) + 1023 - weeks.week_of(today)
+  claim (result is not none) == (nearest is not none or left < margin)
+  claim if result is some(entry) {
+    entry.receiver == receivers.response_for(id, receiver)
+      and entry.weeks_left_today == left
+      and entry.weeks_left == nearest?.weeks_left
+      and entry.reading == nearest?.reading
+  }
+
+  // The harm to rule out is a window that runs out with no warning. This goes by the calendar, and
+  // by the last day that the operator is shown.
+  claim if time.days_between(today, weeks.window(receiver.pivot).last_day) < margin * 7 {
+    result is not none
+  }
+
+  weeks_left_today = weeks.weeks_left_on(today, receiver.pivot)
+  if nearest is none and weeks_left_today >= margin { return none }
+  NearEndReceiver {
+    receiver: receivers.response_for(id, receiver),
+    weeks_left: nearest?.weeks_left,
+    reading: nearest?.reading,
+    weeks_left_today,
+  }
 }
 
 data ReceiversResponse { receivers: List<NearEndReceiver>, next: Text? }
@@ -105,14 +143,14 @@ fn list_receivers(
   query: NearEndQuery,
 ) -> ReceiversResponse {
   only_nearest = NearEndQuery { weeks: query.weeks, limit: 1 }
+  today = time.date(Clock.now())
   database.read(request, state => {
     viewer = access.viewer_for(caller)
     fleet = state.receivers.all_with_key(it => it.operator, viewer.operator())
     page = fleet.page(query.from, query.limit, (id, stored) => {
       receiver = try viewer.read(stored)
       found = page_near_end(state, viewer, id, receiver, only_nearest)
-      NearEndReading { weeks_left, reading } = try found.items.first()
-      NearEndReceiver { receiver: receivers.response_for(id, receiver), weeks_left, reading }
+      entry_for(id, receiver, found.items.first(), today, query.weeks)
     })
 
     ReceiversResponse { receivers: page.items, next: page.next }

@@ -33,6 +33,13 @@ pub fn last_week(pivot: Pivot) -> FullWeek {
   first_week(pivot) + window_weeks - 1
 }
 
+// How many weeks of the window come after today's. That's negative once the window has run out.
+pub fn weeks_left_on(today: Date, pivot: Pivot) -> Int {
+  claim week_of(today) + result == week_of(pivot) + 1023
+
+  last_week(pivot) - (today.day_number() - epoch_day).floor_div(7)
+}
+
 // How many weeks at the end of a window count as near its end.
 pub type Margin = Int where 1 <= it <= 1024
 

@@ -25,6 +25,12 @@ test "the last second of the last window has a date" {
   expect shown("9980-05-17", 418_461 % 1024, 604_799) == "418461 9999-12-25 23:59:59"
 }
 
+test "weeks left go down on Sundays, even by a clock that's set before 1980" {
+  pivot = date("1980-01-06")
+  days = ["1980-01-05", "1980-01-06", "1999-08-14", "1999-08-15", "1999-08-21", "1999-08-22"]
+  expect days.map(day => weeks_left_on(date(day), pivot)) == [1024, 1023, 1, 0, 0, -1]
+}
+
 // This walks the calendar a week at a time, and shares no arithmetic with the code.
 test "each week of a window comes back from its count" {
   pivot = date(each("1980-01-06", "1999-08-21", "1999-08-22", "2024-02-29", "2100-03-01"))
