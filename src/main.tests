@@ -14,6 +14,14 @@ with scenarios
 
 fn with_server(scenario: fn()) { scenarios.run(main, scenario) }
 
+// Sets the clock to a Thursday in week 2452, and signs Ann up.
+fn ann_on_january_7() -> TestClient {
+  set_clock("2027-01-07")
+  sign_up("ann")
+}
+
+fn refusal(reply: Reply) -> (Int, Text) { (reply.status(), reply.text_at("error")) }
+
 test "an operator registers a receiver with a pivot" {
   with_server(() => {
     reply = register(sign_up("ann"), "2010-06-15")
@@ -26,7 +34,8 @@ test "an operator registers a receiver with a pivot" {
 test "a pivot has to be a date whose whole window has dates" {
   with_server(() => {
     ann = sign_up("ann")
-    for pivot in ["1980-01-06", "9980-05-17"] { expect register(ann, pivot).status() == 201 }
+    expect register(ann, "1980-01-06").status() == 201
+    expect refusal(register(ann, "9980-05-17")) == (400, "future_pivot")  // So it's in range.
     for pivot in ["1980-01-05", "9980-05-18", "2023-02-29", "soon", ""] {
       reply = register(ann, pivot)
       expect reply.status() == 400 and reply.text_at("field") == "pivot"
@@ -67,10 +76,76 @@ test "a pivot moves forward, and an earlier one is refused, even by a day" {
     refused = move_pivot(ann, id, "2019-12-31")
     expect refused.status() == 409 and refused.text_at("error") == "earlier_pivot"
     expect since.was_logged("pivot refused receiver=\"{id}\" pivot=\"2019-12-31\"")
-    expect move_pivot(sign_up("bo"), id, "2030-01-01").status() == 404
+    expect move_pivot(sign_up("bo"), id, "2027-01-01").status() == 404
     expect ann.get("/receivers/{id}").text_at("pivot") == "2020-01-01"
 
     expect move_pivot(ann, id, "2020-01-01").status() == 200
+  })
+}
+
+test "a receiver can be registered with today as its pivot, and no later day" {
+  with_server(() => {
+    ann = ann_on_january_7()
+    for pivot in ["2027-01-08", "2062-01-01"] {
+      refused = register(ann, pivot)
+      expect refusal(refused) == (400, "future_pivot")
+      expect refused.text_at("message").contains("2027-01-07")
+    }
+
+    expect refusal(register(ann, "9999-01-01")) == (400, "bad_request")
+    expect refusal(register(ann, "2027-01-08", name: "")) == (400, "bad_request")
+    expect ann.get("/receivers").int_at("receivers.size") == 0
+    expect register(ann, "2027-01-07").status() == 201
+  })
+}
+
+test "a move to a future pivot is refused and logged, and changes nothing" {
+  with_server(() => {
+    ann = ann_on_january_7()
+    (id, rover) = add_rover(ann, "2008-01-01")
+    since = checkpoint()
+    refused = move_pivot(ann, id, "2062-01-01")
+    expect refusal(refused) == (400, "future_pivot")
+    expect refused.text_at("message").contains("2027-01-07")
+    expect since.was_logged("pivot refused receiver=\"{id}\" pivot=\"2062-01-01\"")
+    expect not since.was_logged("pivot set")
+
+    expect refusal(move_pivot(ann, id, "9999-01-01")) == (400, "bad_request")
+    expect move_pivot(sign_up("bo"), id, "2062-01-01").status() == 404
+    expect ann.get("/receivers/{id}").text_at("pivot") == "2008-01-01"
+    expect post_reading(rover, 404, 390_896).text_at("date") == "2027-01-07"
+  })
+}
+
+test "tomorrow's pivot is accepted from midnight, even as a retry of a refused move" {
+  with_server(() => {
+    ann = ann_on_january_7()
+    id = register(ann, "2008-01-01").text_at("id")
+    once = ann.with_header("idempotency-key", "move")
+    set_clock("2027-01-07", "23:59:59")
+    expect refusal(move_pivot(once, id, "2027-01-08")) == (400, "future_pivot")
+    set_clock("2027-01-08", "00:00:00")
+    expect move_pivot(once, id, "2027-01-08").text_at("pivot") == "2027-01-08"
+  })
+}
+
+test "a receiver that's already stored with a future pivot works as before" {
+  with_server(() => {
+    // A clock that's ahead stores the same row as an older build did.
+    set_clock("2062-01-01")
+    (id, rover) = add_rover(sign_up("ann"), "2062-01-01")
+    earlier = post_reading(rover, 404, 390_896)
+    kill()
+    set_clock("2027-01-07")
+    start([])
+
+    ann = log_in("ann")
+    expect ann.get("/receivers/{id}/readings").json_at("readings.0") == earlier.body
+    expect post_reading(rover, 404, 390_896).text_at("date") == "2066-04-08"
+    expect move_pivot(ann, id, "2062-01-01").status() == 200
+    expect refusal(move_pivot(ann, id, "2061-01-01")) == (409, "earlier_pivot")
+    expect refusal(move_pivot(ann, id, "2062-01-02")) == (400, "future_pivot")
+    expect ann.get("/receivers/{id}").text_at("pivot") == "2062-01-01"
   })
 }
 
@@ -104,9 +179,9 @@ test "when several moves race, the latest pivot wins" {
   with_server(() => {
     ann = sign_up("ann")
     id = register(ann, "2010-06-15").text_at("id")
-    pivots = ["2012-01-01", "2020-01-01", "2015-01-01"]
-    replies = simulate(only: [], () => tasks.map_index(3, i => move_pivot(ann, id, pivots[i])))
-    expect replies[1].status() == 200
+    pivots = ["2012-01-01", "2020-01-01", "2015-01-01", "2062-01-01"]
+    replies = simulate(only: [], () => tasks.map_index(4, i => move_pivot(ann, id, pivots[i])))
+    expect replies[1].status() == 200 and refusal(replies[3]) == (400, "future_pivot")
     expect ann.get("/receivers/{id}").text_at("pivot") == "2020-01-01"
   })
 }
@@ -245,17 +320,11 @@ test "the fleet's list has each receiver that's near the end, until its pivot ha
 
     _ = move_pivot(ann, id, "2019-04-14")
     expect ann.get("/near-end").int_at("receivers.0.weeks_left") == 1
-    _ = move_pivot(ann, id, "2030-01-01")
+    _ = move_pivot(ann, id, "2027-01-01")
     left = ann.get("/near-end")
     expect left.int_at("receivers.size") == 1
       and left.text_at("receivers.0.receiver.name") == "edge"
   })
-}
-
-// Sets the clock to a Thursday in week 2452, and signs Ann up.
-fn ann_on_january_7() -> TestClient {
-  set_clock("2027-01-07")
-  sign_up("ann")
 }
 
 // Returns each listed receiver's `weeks_left_today`.
@@ -568,7 +637,7 @@ test "nobody else can tell what's in Ann's fleet" {
       "receiver" => register(ann, "2010-06-15", "secret rover")
       "old receiver" => register(ann, "2000-01-01", "secret rover")
       "reading" => post_reading(rover, 1023)
-      else => move_pivot(ann, id, "2030-01-01")
+      else => move_pivot(ann, id, "2027-01-01")
     })
 
     worlds.also_get(["/receivers?limit=1", "/near-end?limit=1&weeks=1024"])
@@ -605,7 +674,7 @@ test "another operator's receiver looks missing, even while it changes" {
 // Returns the reply's status and body.
 fn try_route(caller: TestClient, route: (Text, Text), id: Str) -> (Int, Text) {
   (method, path) = route
-  body = if method == "GET" { "" } else { `{"pivot":"2030-01-01"}` }
+  body = if method == "GET" { "" } else { `{"pivot":"2027-01-01"}` }
   reply = caller.call(method, path.replace(":id", id), body)
   (reply.status(), reply.body)
 }

@@ -195,8 +195,15 @@ fn play(actions: [Action], limit: Int) {
           edit rover = rovers[Int(unit)]
           day = rover.pivot_day + move.days
           reply = move_pivot(operators[rover.operator], rover.id, day_text(day))
-          expect reply.status() == if move.days < 0 { 409 } else { 200 }
-          if move.days >= 0 { rover.pivot_day = day }
+          if day < rover.pivot_day {
+            expect reply.status() == 409
+          } else if day > rover.pivot_day and day > today {
+            expect reply.status() == 400 and reply.text_at("error") == "future_pivot"
+            expect reply.text_at("message").contains(day_text(today))
+          } else {
+            expect reply.status() == 200
+            rover.pivot_day = day
+          }
         }
         :set_clock(unit, to) => {
           today = rovers[Int(unit)].last_week() * 7 + 6 - to.days_left
@@ -252,6 +259,8 @@ test "the lists agree with a plain scan as windows move past their readings" {
       :post_at(:ann_1, :second_to_last, :midweek),
       :move(:ann_2, :a_day),
       :restart(:sigterm),
+      :move(:ann_3, :a_window),  // That's in the future, until the clock has moved.
+      :set_clock(:ann_3, :long_run_out),
       :move(:ann_3, :a_window),
       :post_at(:ann_3, :just_near, :first),
       :move(:ann_1, :back_a_day),

@@ -2,12 +2,13 @@
 import error
 import json { Json }
 import logging
+import time { Date }
 import server/http { Created, Reply, Request, Response, SignedIn }
 import server/private_rows { Private }
 import server/verbs { Verbs }
 import ./access
 import ./paging { PageQuery }
-import ./state { database, is_reply_of_write, Name, Receiver, write_failed }
+import ./state { database, fleet_is_full, is_reply_of_write, Name, Receiver, write_failed }
 import ./weeks { Pivot }
 
 pub fn add_routes(edit router: http.Router<Text>) {
@@ -31,19 +32,41 @@ pub fn response_for(id: Str, receiver: Receiver) -> ReceiverResponse {
   }
 }
 
+fn future_pivot(today: Date) -> error.Error {
+  // An error's message can hold numbers, but not a Date or padded text.
+  Date { year, month, day } = today
+  shown: error.Sentence = "{year}-{month / 10}{month % 10}-{day / 10}{day % 10}"
+  error.bad_request("A pivot can't be after today, which is {shown} in UTC.", code: "future_pivot")
+}
+
+spec fn has_begun(day: Date, now: Moment) -> Bool {
+  day.day_number() <= time.date(now).day_number()
+}
+
 data NewReceiver is Json { name: Name, pivot: Pivot }
 
 fn register(caller: SignedIn<Text>, request: Request, new: NewReceiver) -> Response {
   claim if succeeds { is_reply_of_write(result) } else { write_failed() }
 
   database.write(request, caller, (state, tx) => {
-    // It adds one receiver to the caller's fleet, with the name and the pivot that were sent.
-    claim succeeds and any id: Text {
-      state.receivers.differs_only_at((old state).receivers, id)
-        and (old state).receivers.row(id) is none
-        and state.receiver_of(tx.user_id, id) is some(added)
-        and added == Receiver { name: new.name, pivot: new.pivot }
-        and identical(result, Created(response_for(id, added)).respond())
+    // Any pivot that has begun is accepted. That adds one receiver to the caller's fleet, with the
+    // name and the pivot that were sent.
+    claim succeeds == has_begun(new.pivot, tx.now)
+    claim if succeeds {
+      any id: Text {
+        state.receivers.differs_only_at((old state).receivers, id)
+          and (old state).receivers.row(id) is none
+          and state.receiver_of(tx.user_id, id) is some(added)
+          and added == Receiver { name: new.name, pivot: new.pivot }
+          and identical(result, Created(response_for(id, added)).respond())
+      }
+    }
+
+    today = time.date(tx.now)
+    if new.pivot > today {
+      // The quota's refusal comes first, but its rule only runs on a change that succeeds.
+      if not state.has_room_for_receiver(tx.user_id) { fail error.conflict("{fleet_is_full}") }
+      fail future_pivot(today)
     }
 
     id = tx.new_id()
@@ -77,8 +100,10 @@ fn show(caller: SignedIn<Text>, request: Request, id: Str) -> ReceiverResponse {
 
 data NewPivot is Json { pivot: Pivot }
 
-spec fn may_move(own: Receiver?, to: Pivot) -> Bool {
-  own is some(receiver) and receiver.pivot.day_number() <= to.day_number()
+spec fn may_move(own: Receiver?, to: Pivot, now: Moment) -> Bool {
+  own is some(receiver)
+    and receiver.pivot.day_number() <= to.day_number()
+    and (has_begun(to, now) or to == receiver.pivot)
 }
 
 fn move_pivot(caller: SignedIn<Text>, request: Request, id: Str, new: NewPivot) -> Response {
@@ -87,9 +112,9 @@ fn move_pivot(caller: SignedIn<Text>, request: Request, id: Str, new: NewPivot) 
 
   var fields: List<(LogLine, LogLine)> = [("receiver", "{id}"), ("pivot", "{new.pivot}")]
   response = database.write(request, caller, (state, tx) => {
-    // Its operator can set any pivot that isn't earlier. That's stored as it was sent, and nothing
-    // else about any receiver changes.
-    claim succeeds == may_move((old state).receiver_of(tx.user_id, id), new.pivot)
+    // Its operator can set the pivot that it has, or any later one up to today. That's stored as it
+    // was sent, and nothing else about any receiver changes.
+    claim succeeds == may_move((old state).receiver_of(tx.user_id, id), new.pivot, tx.now)
     claim if succeeds {
       state.receivers.differs_only_at((old state).receivers, id)
         and (old state).receiver_of(tx.user_id, id) is some(was)
@@ -99,14 +124,19 @@ fn move_pivot(caller: SignedIn<Text>, request: Request, id: Str, new: NewPivot) 
     }
 
     var receiver = access.receiver(state, access.writer_for(tx), id)
+    is_new = new.pivot != receiver.pivot
     if not receiver.move_pivot(new.pivot) {
       fail error.conflict("A pivot can only move forward.", code: "earlier_pivot")
     }
 
+    // A receiver may already be stored with a future pivot, and can be sent that again.
+    today = time.date(tx.now)
+    if is_new and new.pivot > today { fail future_pivot(today) }
+
     state.receivers.put(id, Private(tx.user_id, receiver))
     http.json_of(200, response_for(id, receiver))
   }) catch e {
-    if e.code == "earlier_pivot" { logging.warn("pivot refused", fields) }
+    if e.code is "earlier_pivot" | "future_pivot" { logging.warn("pivot refused", fields) }
     fail e
   }
 

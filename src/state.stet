@@ -81,6 +81,12 @@ pub fn is_by_key_of(tx: Tx, receiver_id: Str) -> Bool {
 const max_receivers = 10_000
 const max_readings = 20_000_000  // That's about two a minute, for a whole window.
 
+pub const fleet_is_full: Literal = "You have too many receivers."
+
+pub fn State.has_room_for_receiver(self, operator: Str) -> Bool {
+  @receivers.count_by(it => it.operator, operator) < max_receivers
+}
+
 // Refuses the change if a receiver whose readings changed has more than `limit` of them.
 fn guard_readings_quota(before: State, after: State, edit tx: Tx, limit: Int) {
   readings_fit = after.readings.all_changes(before.readings, ((receiver_id, _), _, _) => {
@@ -157,11 +163,7 @@ pub State is saved_state.Stored {
       row => row.owner,
       operator => receivers.count_by(it => it.operator, operator) <= max_receivers,
     )
-    tx.guard_rule(
-      "a fleet is within its quota",
-      fleet_fits,
-      message: "You have too many receivers.",
-    )
+    tx.guard_rule("a fleet is within its quota", fleet_fits, message: fleet_is_full)
     guard_readings_quota(before, after, edit tx, max_readings)
   }
 }

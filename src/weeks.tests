@@ -23,6 +23,7 @@ test "a window begins on the Sunday of its pivot's week" {
 
 test "the last second of the last window has a date" {
   expect shown("9980-05-17", 418_461 % 1024, 604_799) == "418461 9999-12-25 23:59:59"
+  expect window(date("9980-05-17")).last_day == date("9999-12-25")
 }
 
 test "weeks left go down on Sundays, even by a clock that's set before 1980" {

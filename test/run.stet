@@ -33,8 +33,8 @@ fn client_with(token: Str, url: Url) -> web.Client {
   web.Client { site: web.site(url), auth: web.bearer_from_secret(copy token, url) }
 }
 
-fn new_receiver() -> Text {
-  json.encode(NewReceiver { name: "é".repeat(longest_name), pivot: "2019-04-07" })
+fn new_receiver(pivot: Str = "2019-04-07") -> Text {
+  json.encode(NewReceiver { name: "é".repeat(longest_name), pivot })
 }
 
 // Adds a receiver that has reported the last second of its window.
@@ -63,8 +63,13 @@ fn main() {
     for _ in 0..largest_fleet / clients { add_aging_receiver(operator, url) }
   })
 
-  one_more = web.Request { method: "POST", body: :bytes("application/json", new_receiver()) }
-  if operator.send("/receivers", one_more).status() != 409 { panic("the quota wasn't kept") }
+  // A full fleet gets the same refusal even if the pivot is in the future.
+  full = `{"error":"conflict","message":"You have too many receivers."}`
+  for pivot in ["2019-04-07", "9980-05-17"] {
+    one_more = web.Request { method: "POST", body: :bytes("application/json", new_receiver(pivot)) }
+    :response(refused) = operator.send("/receivers", one_more) else panic("there was no reply")
+    if refused.status != 409 or refused.text() != full { panic("the quota wasn't kept") }
+  }
 
   // It's all really on the disk.
   _ = exec.stop(server, :kill, 0s)
