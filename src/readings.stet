@@ -52,6 +52,12 @@ pub fn response_for(id: Str, reading: Reading) -> ReadingResponse {
   }
 }
 
+// A reading holds the server's clock only as `received_at`, and that can't change its date.
+pub proof fn clock_is_ignored(id: Str, reading: Reading, other_time: Moment) {
+  claim response_for(id, Reading { ..reading, received_at: other_time })
+    == ReadingResponse { ..response_for(id, reading), received_at: other_time }
+}
+
 data NewReading is Json { week: WeekCount, seconds: SecondsIntoWeek }
 
 // The body is read late, so that a refusal can be logged with the receiver's id.

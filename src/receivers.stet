@@ -5,10 +5,11 @@ import logging
 import time { Date }
 import server/http { Created, Reply, Request, Response, SignedIn }
 import server/private_rows { Private }
+import server/saved_state { Tx }
 import server/verbs { Verbs }
 import ./access
 import ./paging { PageQuery }
-import ./state { database, fleet_is_full, is_reply_of_write, Name, Receiver, write_failed }
+import ./state { database, fleet_is_full, is_reply_of_write, Name, Receiver, State, write_failed }
 import ./weeks { Pivot }
 
 pub fn add_routes(edit router: http.Router<Text>) {
@@ -32,16 +33,14 @@ pub fn response_for(id: Str, receiver: Receiver) -> ReceiverResponse {
   }
 }
 
-fn future_pivot(today: Date) -> error.Error {
+fn future_pivot(now: Moment) -> error.Error {
   // An error's message can hold numbers, but not a Date or padded text.
-  Date { year, month, day } = today
+  Date { year, month, day } = time.date(now)
   shown: error.Sentence = "{year}-{month / 10}{month % 10}-{day / 10}{day % 10}"
   error.bad_request("A pivot can't be after today, which is {shown} in UTC.", code: "future_pivot")
 }
 
-spec fn has_begun(day: Date, now: Moment) -> Bool {
-  day.day_number() <= time.date(now).day_number()
-}
+spec fn has_begun(day: Date, now: Moment) -> Bool { day.day_number() * 86_400_000 <= now.ms() }
 
 data NewReceiver is Json { name: Name, pivot: Pivot }
 
@@ -62,11 +61,10 @@ fn register(caller: SignedIn<Text>, request: Request, new: NewReceiver) -> Respo
       }
     }
 
-    today = time.date(tx.now)
-    if new.pivot > today {
+    if new.pivot.start_of_day() > tx.now {
       // The quota's refusal comes first, but its rule only runs on a change that succeeds.
       if not state.has_room_for_receiver(tx.user_id) { fail error.conflict("{fleet_is_full}") }
-      fail future_pivot(today)
+      fail future_pivot(tx.now)
     }
 
     id = tx.new_id()
@@ -123,17 +121,7 @@ fn move_pivot(caller: SignedIn<Text>, request: Request, id: Str, new: NewPivot) 
         and identical(result, http.json_of(200, response_for(id, now)))
     }
 
-    var receiver = access.receiver(state, access.writer_for(tx), id)
-    is_new = new.pivot != receiver.pivot
-    if not receiver.move_pivot(new.pivot) {
-      fail error.conflict("A pivot can only move forward.", code: "earlier_pivot")
-    }
-
-    // A receiver may already be stored with a future pivot, and can be sent that again.
-    today = time.date(tx.now)
-    if is_new and new.pivot > today { fail future_pivot(today) }
-
-    state.receivers.put(id, Private(tx.user_id, receiver))
+    receiver = set_pivot(edit state, tx, id, new.pivot)
     http.json_of(200, response_for(id, receiver))
   }) catch e {
     if e.code is "earlier_pivot" | "future_pivot" { logging.warn("pivot refused", fields) }
@@ -144,4 +132,30 @@ fn move_pivot(caller: SignedIn<Text>, request: Request, id: Str, new: NewPivot) 
   if response.is_repeat { fields.push(("repeat", "true")) }
   logging.info("pivot set", fields)
   response
+}
+
+// Returns the receiver as it's now stored.
+fn set_pivot(edit state: State, tx: Tx, id: Text, pivot: Pivot) -> Receiver {
+  // The last two lines are what the proofs of the rules about pivots in `State.rules` need.
+  claim if succeeds {
+    state.receivers.differs_only_at((old state).receivers, id)
+      and (old state).receiver_of(tx.user_id, id) is some(was)
+      and state.receiver_of(tx.user_id, id) is some(now)
+      and now == Receiver { ..was, pivot }
+      and identical(result, now)
+      and was.pivot <= now.pivot
+      and (now.pivot.start_of_day() <= tx.now or was.pivot == now.pivot)
+  }
+
+  var receiver = access.receiver(state, access.writer_for(tx), id)
+  is_new = pivot != receiver.pivot
+  if not receiver.move_pivot(pivot) {
+    fail error.conflict("A pivot can only move forward.", code: "earlier_pivot")
+  }
+
+  // A receiver may already be stored with a future pivot, and can be sent that again.
+  if is_new and pivot.start_of_day() > tx.now { fail future_pivot(tx.now) }
+
+  state.receivers.put(id, Private(tx.user_id, receiver))
+  receiver
 }

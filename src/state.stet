@@ -133,6 +133,19 @@ pub State is saved_state.Stored {
     kept_pivots = tx.keeps_rule("a pivot only moves forward", pivots_move_forward)
     proved require kept_pivots
 
+    // A receiver may have been stored with a future pivot before this rule, and can keep that.
+    new_pivots_have_begun = receivers.all_changes(before.receivers, (_, old_row, new_row) => {
+      later = new_row else return true
+      reader = private_rows.read_as(later.owner)
+      now = later.read(reader) else return false
+      if now.pivot.start_of_day() <= tx.now { return true }
+      earlier = old_row else return false
+      earlier.read(reader) is some(was) and was.pivot == now.pivot
+    })
+
+    kept_dates = tx.keeps_rule("no new pivot is after today", new_pivots_have_begun)
+    proved require kept_dates
+
     readings_are_fixed = readings.all_old_rows(before.readings, _ => false)
     kept_readings = tx.keeps_rule("a reading is never changed or removed", readings_are_fixed)
     proved require kept_readings

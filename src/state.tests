@@ -31,12 +31,13 @@ fn put_reading(
 }
 
 // Returns whether the rules let `user_id` make this edit, when Ann has the receiver "r", and that
-// has the reading "1".
-fn is_allowed(user_id: Str, make_edit: fn(edit State)) -> Bool {
+// has the reading "1". The receiver's pivot is 2010-06-15.
+fn is_allowed(user_id: Str, make_edit: fn(edit State), now: Str = "2027-01-07T12:00:00Z") -> Bool {
   var before = State {}
   put_receiver(edit before, "r", "ann")
   put_reading(edit before, "r", "1")
-  var after = copy before, tx = saved_state.fake_tx(user_id, Moment.epoch())
+  var after = copy before
+  var tx = saved_state.fake_tx(user_id, time.parse(now) else panic("that's a time"))
   make_edit(edit after)
   saved_state.run_rules(before, after, edit tx)
   tx.broken_rule is none
@@ -52,6 +53,28 @@ test "only its operator changes a receiver" {
 test "a pivot only moves forward" {
   expect not is_allowed("ann", state => put_receiver(edit state, "r", "ann", 2009))
   expect not is_allowed("ann", state => state.receivers.remove("r"))
+}
+
+test "no new pivot is after today" {
+  id = each("r", "new")
+  expect is_allowed(
+    "ann",
+    state => put_receiver(edit state, id, "ann", 2027),
+    "2027-06-15T00:00:00Z",
+  )
+  expect not is_allowed(
+    "ann",
+    state => put_receiver(edit state, id, "ann", 2027),
+    "2027-06-14T23:59:59.999Z",
+  )
+}
+
+test "a future pivot that's already stored can be kept, but not moved or given to another" {
+  now = "2005-01-01T00:00:00Z"
+  renamed = Receiver { name: "renamed", pivot: pivot_in(2010) }
+  expect is_allowed("ann", state => state.receivers.put("r", Private("ann", renamed)), now)
+  expect not is_allowed("ann", state => put_receiver(edit state, "r", "ann", 2011), now)
+  expect not is_allowed("ann", state => put_receiver(edit state, "new", "ann", 2010), now)
 }
 
 test "a reading is never changed or removed" {
