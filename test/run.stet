@@ -4,6 +4,7 @@ import exec
 import json { Json }
 import settings
 import tasks
+import time { Date }
 import unix
 import web
 
@@ -13,7 +14,14 @@ data NewReceiver is Json { name: Text, pivot: Text }
 data Receiver is Json { id: Text }
 data Issued is Json { key: Text }
 data Reading is Json { date: Text }
-data Flagged is Json { receiver: Receiver, weeks_left: Int, reading: Reading }
+
+data Flagged is Json {
+  receiver: Receiver,
+  weeks_left: Int?,
+  reading: Reading?,
+  weeks_left_today: Int,
+}
+
 data NearEnd is Json { receivers: List<Flagged>, next: Text? }
 
 const largest_fleet = 10_000
@@ -53,12 +61,43 @@ fn all_near_end(operator: web.Client) -> List<Flagged> {
   }
 }
 
+fn this_week() -> Int {
+  week_0 = Date.of(1980, 1, 6) else panic("that's a date")
+  time.days_between(week_0, time.date(Clock.now())) / 7
+}
+
+// Fills a fleet with receivers that have sent nothing, and whose windows ended with week 2047.
+fn check_run_out_fleet(operator: web.Client) {
+  _ = tasks.map_index(clients, _ => {
+    for _ in 0..largest_fleet / clients {
+      _ = operator.post_json<Receiver>("/receivers", new_receiver("1999-08-22"))
+    }
+  })
+
+  // A new week may begin while the pages are read.
+  first_week = this_week()
+  flagged = all_near_end(operator)
+  last_week = this_week()
+  if Set.of(flagged.map(entry => entry.receiver.id)).size != largest_fleet
+      or flagged.size != largest_fleet {
+    panic("a receiver whose window has run out isn't listed once")
+  }
+
+  for entry in flagged {
+    if entry.weeks_left is not none or entry.reading is not none { panic("it has no reading") }
+    if not (first_week <= 2047 - entry.weeks_left_today <= last_week) { panic("the week is wrong") }
+  }
+}
+
+fn sign_up(name: Str, url: Url) -> web.Client {
+  login = json.encode(Login { name, password: "a long password" })
+  client_with(web.Client { site: web.site(url) }.post_json<Joined>("/join", login).token, url)
+}
+
 fn main() {
   url = settings.url("URL") else panic("URL isn't set")
   var server = start()
-  login = json.encode(Login { name: "ann", password: "a long password" })
-  token = web.Client { site: web.site(url) }.post_json<Joined>("/join", login).token
-  operator = client_with(token, url)
+  operator = sign_up("ann", url)
   _ = tasks.map_index(clients, _ => {
     for _ in 0..largest_fleet / clients { add_aging_receiver(operator, url) }
   })
@@ -79,9 +118,11 @@ fn main() {
     panic("a receiver is missing")
   }
 
-  if not flagged.all(entry => entry.weeks_left == 0 and entry.reading.date == "2038-11-20") {
+  if not flagged.all(entry => entry.weeks_left == 0 and entry.reading?.date == "2038-11-20") {
     panic("a reading has the wrong date")
   }
+
+  check_run_out_fleet(sign_up("bo", url))
 
   // On Windows, :term is a kill.
   stopped = exec.stop(server, :term, 10s)
