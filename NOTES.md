@@ -14,7 +14,7 @@ None.
 8. The server's clock never changes the date that a reading resolves to.
 
 ## Other rules
-- "Today" is the UTC date on the server's clock when a request is handled, and "this week" is the week, from Sunday, that holds it.
+- "Today" is the UTC date on the server's clock when a request is handled, and "this week" is the week, from Sunday, that holds it. If the clock is set back by up to a minute, a pivot is still judged by the later time.
 - A window begins on the Sunday of its pivot's week, so a reading can be dated up to six days before the pivot itself.
 - Pivots are compared by day, so an earlier day of the same week is refused. The same day is accepted and changes nothing.
 - A pivot is from 1980-01-06 to 9980-05-17, so that every day of its window has a four-digit year.
