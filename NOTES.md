@@ -4,14 +4,16 @@
 None.
 
 ## Rules that must always hold
-1. A reading's week is never before its pivot's week, never 1024 or more weeks after it, and has the reported count as its low ten bits.
+1. A reading's week, corrected or not, is never before the week of the pivot shown with it, never 1024 or more weeks after it, and has the reported count as its low ten bits.
 2. A week count above 1023, or seconds beyond one week, is refused and never stored.
 3. A pivot only moves forward. An earlier one is refused, and the old one stays.
-4. A reading that was accepted is never lost or changed, by a restart or by a pivot's move. Pivots survive a restart too.
-5. Only a receiver's own key posts its readings, and only its operator sees them or moves its pivot.
+4. What arrived is never lost or changed, by a restart, a pivot's move or a correction: `?pivot=original` always shows every reading as it was accepted. Pivots and corrections survive a restart too.
+5. Only a receiver's own key posts its readings, and only its operator sees them, corrects them or moves its pivot.
 6. A receiver is never left off `GET /near-end` if its current window has ended, ends within the weeks asked for, or has a reading dated in that many weeks at its end.
 7. No request gives a receiver a new pivot that's after today.
-8. The server's clock never changes the date that a reading resolves to.
+8. The server's clock never changes the date that a reading resolves to against a given pivot.
+9. A correction is all or nothing, even in a crash. It re-dates every reading that it covers and no other, and the default list and both near-end lists agree on each reading's date.
+10. No correction is ever edited or removed.
 
 ## Other rules
 - "Today" is the UTC date on the server's clock when a request is handled, and "this week" is the week, from Sunday, that holds it. If the clock is set back by up to a minute, a pivot is still judged by the later time.
@@ -20,8 +22,10 @@ None.
 - A pivot is from 1980-01-06 to 9980-05-17, so that every day of its window has a four-digit year.
 - A pivot after today gets 400 `future_pivot`, with today's date in the message. Other refusals come first: 400 `bad_request`, 404, 409 `earlier_pivot`, and the 409 for a full fleet. A move that's refused so is logged, as an earlier pivot is.
 - A receiver that's already stored with a future pivot keeps it, and may be sent that same pivot again.
-- A stored reading keeps the pivot that it arrived under, so moving a pivot doesn't change its date.
-- The near-end lists go by the date that a reading was given when it arrived, and not by the one that `?pivot=current` shows.
+- A stored reading is dated against the pivot of the last correction that covered it, or else the one that it arrived under, so moving a receiver's pivot doesn't change its date.
+- The near-end lists go by that date, and not by the one that `?pivot=original` or `?pivot=current` shows.
+- A correction covers the readings that are already stored and whose `received_at` is in its range. One that's stored later is never covered, even if the clock has been set back.
+- A correction or a preview is refused, in this order, for a bad field (400), a receiver that's missing or another's (404), a pivot after today (400), a pivot after the receiver's own (409), covering no readings or over 50,000 (409), and a receiver that already has 1,000 corrections (409).
 - `GET /near-end` lists a receiver once, even if it has no readings or no key. Its `weeks_left_today` is the number of its current window's last week, less the number of this week.
 - Seconds are whole numbers. A fraction is refused, and not rounded. So is 604,800, which is the first second of the next week.
 - Once a receiver's window has run out, its readings are still accepted, and resolve 1024 weeks or more early until its pivot is moved.
