@@ -40,3 +40,16 @@ pub fn add_rover(operator: TestClient, pivot: Str, name: Str = "rover") -> (Text
   id = register(operator, pivot, name).text_at("id")
   (id, device(operator, id))
 }
+
+pub fn refusal(reply: Reply) -> (Int, Text) { (reply.status(), reply.text_at("error")) }
+
+// Returns the body of a correction or a preview.
+pub fn terms(from: Str, pivot: Str, before: Str? = none, reason: Str = "It ran out.") -> Text {
+  var body = json.object().put("received_from", from).put("pivot", pivot).put("reason", reason)
+  if before is some(end) { body = body.put("received_before", end) }
+  body.finish()
+}
+
+pub fn preview_correction(operator: TestClient, id: Str, body: Str) -> Reply {
+  operator.post("/receivers/{id}/corrections/preview", body)
+}

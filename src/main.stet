@@ -15,6 +15,7 @@ import server/saved_state
 import server/saved_state_disk
 import ./access
 import ./accounts
+import ./corrections
 import ./device_keys
 import ./near_end
 import ./readings
@@ -38,6 +39,7 @@ fn add_routes(edit router: http.Router<Text>) {
   receivers.add_routes(edit router)
   device_keys.add_routes(edit router)
   readings.add_routes(edit router)
+  corrections.add_routes(edit router)
   near_end.add_routes(edit router)
   router.health("/healthz", () => true)
 }

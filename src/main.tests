@@ -7,7 +7,8 @@ import server/scenarios {
 }
 import server/two_worlds
 import ./clients {
-  add_rover, device, log_in, move_pivot, post_reading, register, set_clock, sign_up,
+  add_rover, device, log_in, move_pivot, post_reading, preview_correction, refusal, register,
+  set_clock, sign_up, terms,
 }
 
 with scenarios
@@ -19,8 +20,6 @@ fn ann_on_january_7() -> TestClient {
   set_clock("2027-01-07")
   sign_up("ann")
 }
-
-fn refusal(reply: Reply) -> (Int, Text) { (reply.status(), reply.text_at("error")) }
 
 test "an operator registers a receiver with a pivot" {
   with_server(() => {
@@ -604,6 +603,8 @@ test "a reading that races its key's replacement is stored just if it's acknowle
   })
 }
 
+fn all_readings_to(pivot: Str) -> Text { terms("2000-01-01T00:00:00Z", pivot) }
+
 // Creates one operator and their fleet. The tests that use it find each route by themselves.
 fn set_up_customer(name: Str) -> Customer {
   (operator, spare) = (sign_up(name), log_in(name))
@@ -611,6 +612,7 @@ fn set_up_customer(name: Str) -> Customer {
   _ = move_pivot(operator, id, "2011-01-01")
   rover = device(operator, id)
   _ = post_reading(rover, 590)  // That's near the end of its window.
+  _ = preview_correction(operator, id, all_readings_to("2010-01-01"))
   Customer {
     people: [operator, rover],
     leavers: [(spare, spare.new_request("POST", "/logout", ""))],
@@ -674,7 +676,14 @@ test "another operator's receiver looks missing, even while it changes" {
 // Returns the reply's status and body.
 fn try_route(caller: TestClient, route: (Text, Text), id: Str) -> (Int, Text) {
   (method, path) = route
-  body = if method == "GET" { "" } else { `{"pivot":"2027-01-01"}` }
+  body = if method == "GET" {
+    ""
+  } else if path.contains("/corrections") {
+    all_readings_to("2010-01-01")
+  } else {
+    `{"pivot":"2027-01-01"}`
+  }
+
   reply = caller.call(method, path.replace(":id", id), body)
   (reply.status(), reply.body)
 }

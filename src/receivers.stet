@@ -33,7 +33,7 @@ pub fn response_for(id: Str, receiver: Receiver) -> ReceiverResponse {
   }
 }
 
-fn future_pivot(now: Moment) -> error.Error {
+pub fn future_pivot(now: Moment) -> error.Error {
   // An error's message can hold numbers, but not a Date or padded text.
   Date { year, month, day } = time.date(now)
   shown: error.Sentence = "{year}-{month / 10}{month % 10}-{day / 10}{day % 10}"

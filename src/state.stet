@@ -1,5 +1,7 @@
 // The stored data, and the rules that every change to it follows. Each change is synced to disk
 // before its response is sent.
+import json { Json }
+import time { Date }
 import server/api_keys
 import server/http
 import server/private_rows { Private }
@@ -30,15 +32,36 @@ pub ReceiverIndexes is store.Indexes<Text, Private<Receiver>> {
 // What a receiver reported, and the pivot that it had then. The date is worked out from these.
 pub data Reading { week: WeekCount, seconds: SecondsIntoWeek, received_at: Moment, pivot: Pivot }
 
-// By the receiver's id, the full week and the seconds into it.
-pub data ReadingIndexes { date: store.Index<(Text, Int, Int)> }
+pub data ReadingIndexes {
+  // By the receiver's id, the full week and the seconds into it.
+  date: store.Index<(Text, Int, Int)>,
+
+  // By the receiver's id and the time. That's not the order of the ids, if the clock was set back.
+  received: store.Index<(Text, Moment)>,
+}
 
 pub ReadingIndexes is store.Indexes<(Text, Text), Private<Reading>> {
   fn add_keys(edit self, key: (Text, Text), stored: Private<Reading>) {
     reading = stored.read_for_index(@date)
     @date.add((key.0, weeks.full_week(reading.pivot, reading.week), reading.seconds))
+    @received.add((key.0, reading.received_at))
   }
 }
+
+pub type Reason = Text where 1 <= it.char_count() <= 200
+
+// What an operator asks a correction to do.
+pub data Terms { received_from: Moment, received_before: Moment?, pivot: Pivot, reason: Reason }
+  where is_before(received_from, received_before), "received_before must be after received_from"
+
+pub Terms is Json
+
+// A range with no end goes on forever.
+fn is_before(moment: Moment, end: Moment?) -> Bool { moment < (end else return true) }
+
+// What a correction does to the readings that it covers.
+pub data Effect { covered: Int, changed: Int, earliest: Date, latest: Date }
+pub Effect is Json
 
 // Each row's owner is an operator, and handlers can only look inside one through access.stet.
 pub type State {
