@@ -53,3 +53,7 @@ pub fn terms(from: Str, pivot: Str, before: Str? = none, reason: Str = "It ran o
 pub fn preview_correction(operator: TestClient, id: Str, body: Str) -> Reply {
   operator.post("/receivers/{id}/corrections/preview", body)
 }
+
+pub fn correct(operator: TestClient, id: Str, body: Str) -> Reply {
+  operator.post("/receivers/{id}/corrections", body)
+}

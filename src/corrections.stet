@@ -1,14 +1,19 @@
 // The routes by which operators correct readings that were dated in the wrong window.
 import error
+import format { Flat }
+import json { Json }
+import logging
 import time { Date }
-import server/http { Request, SignedIn }
+import server/http { Created, Reply, Request, Response, SignedIn }
+import server/private_rows { Private }
 import server/verbs { Verbs }
 import ./access
 import ./receivers
-import ./state { database, Effect, Reading, State, Terms }
+import ./state { CorrectedBy, Correction, database, Effect, Reading, State, Terms }
 import ./weeks { Pivot }
 
 pub fn add_routes(edit router: http.Router<Text>) {
+  router.write("POST /receivers/:id/corrections", make)
   router.read("POST /receivers/:id/corrections/preview", preview)
 }
 
@@ -43,7 +48,7 @@ fn effect_on(covered: [Covered], pivot: Pivot) -> Effect {
   Effect {
     covered: covered.size,
     changed: covered.count(each => {
-      date_against(pivot, each.reading) != date_against(each.reading.pivot, each.reading)
+      date_against(pivot, each.reading) != date_against(each.reading.dating_pivot(), each.reading)
     }),
     earliest: dates.min() else panic("a correction covers a reading"),
     latest: dates.max() else panic("a correction covers a reading"),
@@ -66,4 +71,37 @@ fn preview(caller: SignedIn<Text>, request: Request, id: Str, terms: Terms) -> E
   database.read(request, state => {
     effect_on(plan(state, access.viewer_for(caller), id, terms, now), terms.pivot)
   })
+}
+
+data CorrectionResponse is Json {
+  id: Text,
+  terms: Flat<Terms>,
+  made_at: Moment,
+  effect: Flat<Effect>,
+}
+
+fn response_for(id: Str, correction: Correction) -> CorrectionResponse {
+  Correction { terms, made_at, effect } = correction
+  CorrectionResponse { id, terms: Flat(terms), made_at, effect: Flat(effect) }
+}
+
+// The record and all of the new dates are saved in one change, so a crash keeps all or none.
+fn make(caller: SignedIn<Text>, request: Request, id: Str, terms: Terms) -> Response {
+  response = database.write(request, caller, (state, tx) => {
+    covered = plan(state, access.writer_for(tx), id, terms, tx.now)
+    correction = Correction { terms, made_at: tx.now, effect: effect_on(covered, terms.pivot) }
+    by = CorrectedBy { id: tx.new_id(), pivot: terms.pivot }
+    state.corrections.insert((id, by.id), Private(tx.user_id, correction))
+    for each in covered {
+      state.readings.put(each.key, Private(tx.user_id, Reading { ..each.reading, correction: by }))
+    }
+
+    Created(response_for(by.id, correction)).respond()
+  })
+
+  // A repeat is logged too, since the first request may have been cut off just after it saved.
+  var fields: List<(LogLine, LogLine)> = [("receiver", "{id}"), ("pivot", "{terms.pivot}")]
+  if response.is_repeat { fields.push(("repeat", "true")) }
+  logging.info("readings corrected", fields)
+  response
 }

@@ -1,8 +1,8 @@
 // These tests run the real server, and correct readings on it.
-import server/scenarios { Reply, TestClient, anonymous }
+import server/scenarios { TestClient, anonymous, checkpoint, kill, power_loss, start }
 import ./clients {
-  add_rover, log_in, move_pivot, post_reading, preview_correction, refusal, set_clock, sign_up,
-  terms,
+  add_rover, correct, log_in, move_pivot, post_reading, preview_correction, refusal, set_clock,
+  sign_up, terms,
 }
 import ./main as registry
 
@@ -11,7 +11,7 @@ with scenarios
 fn with_server(scenario: fn()) { scenarios.run(registry.main, scenario) }
 
 // `posted` has the replies to its readings A, B, C and D.
-data RunOut { ann: TestClient, id: Text, rover: TestClient, posted: List<Reply> }
+data RunOut { ann: TestClient, id: Text, rover: TestClient, posted: List<scenarios.Reply> }
 
 // Returns a receiver whose window ran out between B and C, and whose pivot has been moved to today,
 // which is 2027-01-07.
@@ -41,7 +41,7 @@ fn run_out_receiver() -> RunOut {
 // From C on.
 fn since_run_out(pivot: Str = "2026-01-01") -> Text { terms("2026-08-16T00:00:00Z", pivot) }
 
-fn effect(reply: Reply) -> (Int, Int, Text, Text) {
+fn effect(reply: scenarios.Reply) -> (Int, Int, Text, Text) {
   (
     reply.int_at("covered"),
     reply.int_at("changed"),
@@ -104,9 +104,10 @@ test "a range takes in its start and leaves out its end, however its times are w
 }
 
 test "a bad correction gets the first refusal that applies, and changes nothing" {
+  route = each("corrections", "corrections/preview")
   with_server(() => {
     RunOut { ann, id, rover, .. } = run_out_receiver()
-    (bo, path) = (sign_up("bo"), "/receivers/{id}/corrections/preview")
+    (bo, path) = (sign_up("bo"), "/receivers/{id}/{route}")
     earlier = all_lists(ann, id)
     from = "2026-08-16T00:00:00Z"
     bad = [
@@ -140,5 +141,107 @@ test "a bad correction gets the first refusal that applies, and changes nothing"
     expect ann.post(path.replace(id, "missing"), since_run_out()).status() == 404
     for caller in [rover, anonymous()] { expect caller.post(path, since_run_out()).status() == 401 }
     expect all_lists(ann, id) == earlier
+  })
+}
+
+// Returns the date, the pivot and the correction's id of each reading in a list. The id is "" if
+// that's null.
+fn datings(operator: TestClient, id: Str, view: Str = "corrected") -> List<(Text, Text, Text)> {
+  page = operator.get("/receivers/{id}/readings?pivot={view}")
+  List.filled_by(page.int_at("readings.size"), i => {
+    is_corrected = page.json_at("readings.{i}.correction") != "null"
+    by: Text = if is_corrected { page.text_at("readings.{i}.correction") } else { "" }
+    (page.text_at("readings.{i}.date"), page.text_at("readings.{i}.pivot"), by)
+  })
+}
+
+test "a correction re-dates the readings that it covers, and no later one" {
+  with_server(() => {
+    RunOut { ann, id, rover, posted } = run_out_receiver()
+    (once, since) = (ann.with_header("idempotency-key", "mend"), checkpoint())
+    original = ann.get("/receivers/{id}/readings").body
+    current = ann.get("/receivers/{id}/readings?pivot=current").body
+    made = correct(once, id, since_run_out())
+    by = made.text_at("id")
+    expect made.status() == 201 and made.is_time_near("made_at", 0s)
+    expect made.body
+      == [
+        "\{\"id\":\"{by}\"",
+        `"received_from":"2026-08-16T00:00:00.000Z","received_before":null`,
+        `"pivot":"2026-01-01","reason":"It ran out."`,
+        "\"made_at\":{made.json_at("made_at")}",
+        `"covered":2,"changed":2,"earliest":"2026-08-16","latest":"2026-12-06"}`,
+      ].join(",")
+    expect since.was_logged("readings corrected receiver=\"{id}\" pivot=\"2026-01-01\"")
+
+    listed = ann.get("/receivers/{id}/readings")
+    expect datings(ann, id)[..2]
+      == [("2026-12-06", "2026-01-01", by), ("2026-08-16", "2026-01-01", by)]
+    expect listed.int_at("readings.0.full_week") == 2448
+    expect listed.json_at("readings.2") == posted[1].body
+      and listed.json_at("readings.3") == posted[0].body
+    expect posted.all(reply => reply.json_at("correction") == "null")
+    expect ann.get("/receivers/{id}/readings?pivot=corrected").body == listed.body
+    expect ann.get("/receivers/{id}/readings?pivot=original").body == original
+    expect ann.get("/receivers/{id}/readings?pivot=current").body == current
+    expect datings(ann, id, "original")[0] == ("2007-04-22", "2007-01-01", "")
+    expect datings(ann, id, "current")[0] == ("2046-07-22", "2027-01-07", "")
+    expect ann.get("/receivers/{id}").text_at("pivot") == "2027-01-07"
+
+    _ = post_reading(rover, 404)
+    expect datings(ann, id)[0] == ("2027-01-03", "2027-01-07", "")
+    earlier = all_lists(ann, id)
+    expect correct(once, id, since_run_out()).body == made.body and all_lists(ann, id) == earlier
+    expect since.was_logged("pivot=\"2026-01-01\" repeat=true")
+
+    if each(true, false) { kill() } else { power_loss() }
+    start([])
+    expect correct(once, id, since_run_out()).body == made.body and all_lists(ann, id) == earlier
+  })
+}
+
+test "a correction can take a reading off both near-end lists, and put it back" {
+  with_server(() => {
+    set_clock("2027-01-07")
+    ann = sign_up("ann")
+    (id, rover) = add_rover(ann, "2026-01-01")
+    expect post_reading(rover, 350).text_at("date") == "2045-08-06"
+    for (pivot, date, listed) in [
+      ("2025-01-01", "2025-12-21", 0),
+      ("2026-01-01", "2045-08-06", 1),
+    ] {
+      expect effect(correct(ann, id, terms("2027-01-07T00:00:00Z", pivot))) == (1, 1, date, date)
+      expect ann.get("/near-end").int_at("receivers.size") == listed
+      expect ann.get("/receivers/{id}/near-end").int_at("readings.size") == listed
+    }
+
+    shown = ann.get("/receivers/{id}/readings").json_at("readings.0")
+    for (path, list) in [("/near-end", "receivers"), ("/receivers/{id}/near-end", "readings")] {
+      page = ann.get(path)
+      expect page.json_at("{list}.0.reading") == shown and page.int_at("{list}.0.weeks_left") == 0
+    }
+  })
+}
+
+test "a corrected date is measured to the end of the current window, and outlasts a move" {
+  with_server(() => {
+    set_clock("2027-01-07")
+    ann = sign_up("ann")
+    (id, rover) = add_rover(ann, "2007-01-01")
+    _ = post_reading(rover, 400)
+    _ = move_pivot(ann, id, "2008-01-01")
+    expect ann.get("/near-end").json_at("receivers.0.reading") == "null"
+    from = "2027-01-07T00:00:00Z"
+    expect refusal(correct(ann, id, terms(from, "2008-01-02"))) == (409, "later_pivot")
+    by = correct(ann, id, terms(from, "2008-01-01")).text_at("id")
+
+    listed = ann.get("/near-end")
+    expect listed.text_at("receivers.0.reading.date") == "2026-12-06"
+    expect listed.int_at("receivers.0.weeks_left") == 35
+    expect listed.int_at("receivers.0.weeks_left_today") == 31
+
+    _ = move_pivot(ann, id, "2027-01-07")
+    expect datings(ann, id) == [("2026-12-06", "2008-01-01", by)]
+    expect ann.get("/near-end").int_at("receivers.size") == 0
   })
 }

@@ -7,8 +7,8 @@ import server/scenarios {
 }
 import server/two_worlds
 import ./clients {
-  add_rover, device, log_in, move_pivot, post_reading, preview_correction, refusal, register,
-  set_clock, sign_up, terms,
+  add_rover, correct, device, log_in, move_pivot, post_reading, preview_correction, refusal,
+  register, set_clock, sign_up, terms,
 }
 
 with scenarios
@@ -613,8 +613,13 @@ fn set_up_customer(name: Str) -> Customer {
   rover = device(operator, id)
   _ = post_reading(rover, 590)  // That's near the end of its window.
   _ = preview_correction(operator, id, all_readings_to("2010-01-01"))
+  _ = correct(operator, id, all_readings_to("2011-01-01"))
+
+  // The tests ask for a new key for the first receiver, which ends its old one.
+  (_, second_rover) = add_rover(operator, "2010-06-15", "{name}'s second rover")
+  _ = post_reading(second_rover, 590)
   Customer {
-    people: [operator, rover],
+    people: [operator, second_rover],
     leavers: [(spare, spare.new_request("POST", "/logout", ""))],
   }
 }
@@ -629,18 +634,27 @@ test "each route keeps operators apart" {
 // out.
 test "nobody else can tell what's in Ann's fleet" {
   set_time_limit(5m)
-  secret = each("receiver", "old receiver", "reading", "pivot")
+  secret = each("receiver", "old receiver", "reading", "correction", "pivot")
   two_worlds.run(with_server, worlds => {
     (ann, bo) = (sign_up("ann"), sign_up("bo"))
     (id, rover) = add_rover(ann, "2019-04-07")
-    (_, bo_rover) = add_rover(bo, "2019-04-07")
+    (bo_id, bo_rover) = add_rover(bo, "2019-04-07")
     _ = post_reading(bo_rover, 1000)
+    if secret == "correction" { _ = post_reading(rover, 1023) }
     _ = worlds.secretly(owner: ann, outsiders: [bo, bo_rover, anonymous()], () => match secret {
       "receiver" => register(ann, "2010-06-15", "secret rover")
       "old receiver" => register(ann, "2000-01-01", "secret rover")
       "reading" => post_reading(rover, 1023)
+      "correction" => correct(ann, id, all_readings_to("2010-01-01"))
       else => move_pivot(ann, id, "2027-01-01")
     })
+
+    for outsider in [bo, bo_rover, anonymous()] {
+      for target in [id, bo_id] {
+        _ = preview_correction(outsider, target, all_readings_to("2019-04-07"))
+        _ = correct(outsider, target, all_readings_to("2019-04-07"))
+      }
+    }
 
     worlds.also_get(["/receivers?limit=1", "/near-end?limit=1&weeks=1024"])
   })
@@ -650,10 +664,11 @@ test "nobody else can tell what's in Ann's fleet" {
 // something changes Ann's.
 test "another operator's receiver looks missing, even while it changes" {
   set_time_limit(5m)
-  change = each("key", "reading", "pivot")
+  change = each("key", "reading", "correction", "pivot")
   with_server(() => {
     (ann, bo) = (sign_up("ann"), sign_up("bo"))
     (id, rover) = add_rover(ann, "2019-04-07")
+    _ = post_reading(rover, 1000)
     routes = scenarios.served_routes().filter(((_, path)) => path.contains(":id"))
     expect routes.size >= 5
     (_, replies) = simulate(only: [], () => {
@@ -661,6 +676,7 @@ test "another operator's receiver looks missing, even while it changes" {
         () => match change {
           "key" => ann.post("/receivers/{id}/key", `{}`)
           "reading" => post_reading(rover, 1023)
+          "correction" => correct(ann, id, all_readings_to("2010-01-01"))
           else => move_pivot(ann, id, "2020-01-01")
         },
         () => tasks.map_index(routes.size, i => try_route(bo, routes[i], id)),

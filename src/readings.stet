@@ -26,19 +26,25 @@ pub data ReadingResponse {
   full_week: Int,
   date: Date,
   time: TimeOfDay,
+  correction: Text?,
 }
 
-pub ReadingResponse is Json
+pub ReadingResponse is Json { writes_null = true }
 
 pub fn response_for(id: Str, reading: Reading) -> ReadingResponse {
   claim result.week == reading.week and result.seconds == reading.seconds
-  claim result.pivot == reading.pivot
+  claim match reading.correction {
+    some(by) => result.pivot == by.pivot and result.correction == by.id
+    none => result.pivot == reading.pivot and result.correction is none
+  }
+
   claim weeks.week_of(result.pivot) <= result.full_week < weeks.week_of(result.pivot) + 1024
   claim result.full_week % 1024 == result.week
   claim weeks.week_of(result.date) == result.full_week
   claim weeks.ms_into_week(result.date, result.time) == result.seconds * 1000
 
-  Reading { week, seconds, received_at, pivot } = reading
+  Reading { week, seconds, received_at, .. } = reading
+  pivot = reading.dating_pivot()
   resolved = weeks.resolve(pivot, week, seconds)
   ReadingResponse {
     id,
@@ -49,6 +55,7 @@ pub fn response_for(id: Str, reading: Reading) -> ReadingResponse {
     full_week: resolved.full_week,
     date: resolved.date,
     time: resolved.time,
+    correction: reading.correction?.id,
   }
 }
 
@@ -114,12 +121,12 @@ fn save(
 data ReadingsResponse { readings: List<ReadingResponse>, next: Text? }
 ReadingsResponse is Json { writes_null = true }
 
-// Which pivot a list resolves its readings against: the one that each arrived under, or the one
-// that the receiver has now, which puts right any that came after its window had run out.
-type WhichPivot = original | current
+// Which pivot a list resolves its readings against: that of each one's correction if it has one,
+// the one that each arrived under, or the one that the receiver has now.
+type WhichPivot = corrected | original | current
 
 data ListQuery is http.Query {
-  pivot: WhichPivot = :original,
+  pivot: WhichPivot = :corrected,
   from: Text = "",
   limit: PageSize = paging.usual_size,
 }
@@ -132,8 +139,10 @@ fn list(caller: SignedIn<Text>, request: Request, id: Str, query: ListQuery) -> 
     page = newest_first.page(query.from, query.limit, ((_, reading_id), stored) => {
       reading = try viewer.read(stored)
       match query.pivot {
-        :original => response_for(reading_id, reading)
-        :current => response_for(reading_id, Reading { ..reading, pivot: receiver.pivot })
+        :corrected => response_for(reading_id, reading)
+        :original => response_for(reading_id, reading.as_accepted())
+        :current =>
+          response_for(reading_id, Reading { ..reading.as_accepted(), pivot: receiver.pivot })
       }
     })
 

@@ -29,8 +29,22 @@ pub ReceiverIndexes is store.Indexes<Text, Private<Receiver>> {
   fn add_keys(edit self, _id: Text, stored: Private<Receiver>) { @operator.add(stored.owner) }
 }
 
-// What a receiver reported, and the pivot that it had then. The date is worked out from these.
-pub data Reading { week: WeekCount, seconds: SecondsIntoWeek, received_at: Moment, pivot: Pivot }
+// What a receiver reported, and the pivot that it had then. Only `correction` ever changes.
+pub data Reading {
+  week: WeekCount,
+  seconds: SecondsIntoWeek,
+  received_at: Moment,
+  pivot: Pivot,
+  correction: CorrectedBy? = none,
+}
+
+// The last correction that covered a reading. Its pivot is repeated here for the index of dates.
+pub data CorrectedBy { id: Text, pivot: Pivot }
+
+// The pivot that its date is worked out from.
+pub fn Reading.dating_pivot(self) -> Pivot { @correction?.pivot else @pivot }
+
+pub fn Reading.as_accepted(self) -> Reading { Reading { ..self, correction: none } }
 
 pub data ReadingIndexes {
   // By the receiver's id, the full week and the seconds into it.
@@ -43,7 +57,7 @@ pub data ReadingIndexes {
 pub ReadingIndexes is store.Indexes<(Text, Text), Private<Reading>> {
   fn add_keys(edit self, key: (Text, Text), stored: Private<Reading>) {
     reading = stored.read_for_index(@date)
-    @date.add((key.0, weeks.full_week(reading.pivot, reading.week), reading.seconds))
+    @date.add((key.0, weeks.full_week(reading.dating_pivot(), reading.week), reading.seconds))
     @received.add((key.0, reading.received_at))
   }
 }
@@ -54,7 +68,11 @@ pub type Reason = Text where 1 <= it.char_count() <= 200
 pub data Terms { received_from: Moment, received_before: Moment?, pivot: Pivot, reason: Reason }
   where is_before(received_from, received_before), "received_before must be after received_from"
 
-pub Terms is Json
+pub Terms is Json { writes_null = true }
+
+fn Terms.covers(self, reading: Reading) -> Bool {
+  @received_from <= reading.received_at and is_before(reading.received_at, @received_before)
+}
 
 // A range with no end goes on forever.
 fn is_before(moment: Moment, end: Moment?) -> Bool { moment < (end else return true) }
@@ -62,6 +80,8 @@ fn is_before(moment: Moment, end: Moment?) -> Bool { moment < (end else return t
 // What a correction does to the readings that it covers.
 pub data Effect { covered: Int, changed: Int, earliest: Date, latest: Date }
 pub Effect is Json
+
+pub data Correction { terms: Terms, made_at: Moment, effect: Effect }
 
 // Each row's owner is an operator, and handlers can only look inside one through access.stet.
 pub type State {
@@ -71,6 +91,9 @@ pub type State {
   // By the receiver's id and the reading's. These only ever grow, so they aren't kept in memory.
   pub readings: store.Table<(Text, Text), Private<Reading>, store.OnDisk, ReadingIndexes> =
     store.Table(),
+
+  // By the receiver's id and the correction's.
+  pub corrections: store.Table<(Text, Text), Private<Correction>, store.OnDisk> = store.Table(),
 }
 
 pub State is store.Tables
@@ -110,10 +133,10 @@ pub fn State.has_room_for_receiver(self, operator: Str) -> Bool {
   @receivers.count_by(it => it.operator, operator) < max_receivers
 }
 
-// Refuses the change if a receiver whose readings changed has more than `limit` of them.
+// Refuses the change if a receiver that was given a reading has more than `limit` of them.
 fn guard_readings_quota(before: State, after: State, edit tx: Tx, limit: Int) {
-  readings_fit = after.readings.all_changes(before.readings, ((receiver_id, _), _, _) => {
-    after.readings.count_under(receiver_id) <= limit
+  readings_fit = after.readings.all_changes(before.readings, ((receiver_id, _), old_row, _) => {
+    old_row is not none or after.readings.count_under(receiver_id) <= limit
   })
 
   tx.guard_rule(
@@ -136,7 +159,7 @@ pub State is saved_state.Stored {
     }
 
     // A new table won't compile until it's listed here.
-    State { receivers, readings } = after
+    State { receivers, readings, corrections } = after
 
     only_own_receivers = receivers.all_old_rows(before.receivers, row => row.owner == tx.user_id)
       and receivers.all_new_values(before.receivers, row => row.owner, id => id == tx.user_id)
@@ -169,29 +192,84 @@ pub State is saved_state.Stored {
     kept_dates = tx.keeps_rule("no new pivot is after today", new_pivots_have_begun)
     proved require kept_dates
 
-    readings_are_fixed = readings.all_old_rows(before.readings, _ => false)
-    kept_readings = tx.keeps_rule("a reading is never changed or removed", readings_are_fixed)
+    arrivals_are_fixed = readings.all_changes(before.readings, (_, old_row, new_row) => {
+      earlier = old_row else return true
+      later = new_row else return false
+      reader = private_rows.read_as(earlier.owner)
+      earlier.read(reader) is some(was)
+        and later.read(reader) is some(now)
+        and was.as_accepted() == now.as_accepted()
+    })
+
+    kept_readings = tx.keeps_rule("what arrived is never changed or removed", arrivals_are_fixed)
     proved require kept_readings
 
-    matches_receiver = readings.all_changes(before.readings, ((receiver_id, _), _, new_row) => {
-      added = new_row else return true
-      stored = receivers.get(receiver_id) else return false
-      reader = private_rows.read_as(stored.owner)
-      added.read(reader) is some(reading)
-        and stored.read(reader) is some(receiver)
-        and reading.pivot == receiver.pivot
-    })
+    matches_receiver = readings.all_changes(
+      before.readings,
+      ((receiver_id, _), old_row, new_row) => {
+        if old_row is not none { return true }
+        added = new_row else return true
+        stored = receivers.get(receiver_id) else return false
+        reader = private_rows.read_as(stored.owner)
+        added.read(reader) is some(reading)
+          and stored.read(reader) is some(receiver)
+          and reading.pivot == receiver.pivot
+          and reading.correction is none
+      },
+    )
 
     kept_match =
       tx.keeps_rule("a new reading has its receiver's operator and pivot", matches_receiver)
     proved require kept_match
 
-    sent_by_receiver = readings.all_changes(before.readings, ((receiver_id, _), _, new_row) => {
-      new_row is none or is_by_key_of(tx, receiver_id)
+    sent_by_receiver = readings.all_changes(before.readings, ((receiver_id, _), old_row, _) => {
+      old_row is not none or is_by_key_of(tx, receiver_id)
     })
 
     kept_sender = tx.keeps_rule("only a receiver's own key adds its readings", sent_by_receiver)
     proved require kept_sender
+
+    edits_are_covered = readings.all_changes(
+      before.readings,
+      ((receiver_id, _), old_row, new_row) => {
+        if old_row is none { return true }
+        later = new_row else return true
+        reader = private_rows.read_as(later.owner)
+        reading = later.read(reader) else return false
+        by = reading.correction else return false
+        stored = corrections.get((receiver_id, by.id)) else return false
+        not before.corrections.has((receiver_id, by.id))
+          and stored.read(reader) is some(correction)
+          and correction.terms.covers(reading)
+          and correction.terms.pivot == by.pivot
+      },
+    )
+
+    kept_edits =
+      tx.keeps_rule("only a new correction that covers it re-dates a reading", edits_are_covered)
+    proved require kept_edits
+
+    corrections_are_fixed = corrections.all_old_rows(before.corrections, _ => false)
+    kept_corrections =
+      tx.keeps_rule("a correction is never changed or removed", corrections_are_fixed)
+    proved require kept_corrections
+
+    corrections_fit = corrections.all_changes(
+      before.corrections,
+      ((receiver_id, _), _, new_row) => {
+        added = new_row else return true
+        stored = receivers.get(receiver_id) else return false
+        reader = private_rows.read_as(tx.user_id)
+        added.read(reader) is some(correction)
+          and stored.read(reader) is some(receiver)
+          and correction.terms.pivot <= receiver.pivot
+          and correction.terms.pivot.start_of_day() <= tx.now
+      },
+    )
+
+    kept_fit =
+      tx.keeps_rule("only its operator corrects a receiver, and to no later pivot", corrections_fit)
+    proved require kept_fit
 
     // A request may go over a quota, so these have a message, which is sent with a 409.
     fleet_fits = receivers.all_new_values(

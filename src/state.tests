@@ -1,7 +1,6 @@
 // These tests break each rule in `State.rules` on purpose. The routes never do, so nothing else
 // would notice if a rule were weakened or removed.
 import json
-import time { Date }
 import server/http { Request, Response, SignedIn }
 import server/members
 import server/saved_state_disk
@@ -25,17 +24,28 @@ fn put_reading(
   owner: Str = "ann",
   year: Int = 2010,
   week: WeekCount = 7,
+  by: CorrectedBy? = none,
 ) {
-  reading = Reading { week, seconds: 0, received_at: Moment.epoch(), pivot: pivot_in(year) }
+  reading = Reading {
+    week,
+    seconds: 0,
+    received_at: Moment.epoch(),
+    pivot: pivot_in(year),
+    correction: by,
+  }
+
   state.readings.put((receiver_id, id), Private(owner, reading))
 }
 
 // Returns whether the rules let `user_id` make this edit, when Ann has the receiver "r", and that
-// has the reading "1". The receiver's pivot is 2010-06-15.
+// has the readings "1" and "2". Only "2" has the correction "old". The receiver's pivot is
+// 2010-06-15.
 fn is_allowed(user_id: Str, make_edit: fn(edit State), now: Str = "2027-01-07T12:00:00Z") -> Bool {
   var before = State {}
   put_receiver(edit before, "r", "ann")
   put_reading(edit before, "r", "1")
+  put_reading(edit before, "r", "2", by: CorrectedBy { ..by_new(), id: "old" })
+  put_correction(edit before, "old")
   var after = copy before
   var tx = saved_state.fake_tx(user_id, time.parse(now) else panic("that's a time"))
   make_edit(edit after)
@@ -77,9 +87,75 @@ test "a future pivot that's already stored can be kept, but not moved or given t
   expect not is_allowed("ann", state => put_receiver(edit state, "new", "ann", 2010), now)
 }
 
-test "a reading is never changed or removed" {
+test "what arrived is never changed or removed" {
   expect not is_allowed("ann", state => put_reading(edit state, "r", "1", week: 8))
   expect not is_allowed("ann", state => state.readings.remove(("r", "1")))
+
+  // A correction doesn't excuse that.
+  expect not is_allowed("ann", state => {
+    put_correction(edit state)
+    put_reading(edit state, "r", "1", year: 2009, by: by_new())
+  })
+}
+
+// The correction covers the reading "1", unless it starts later.
+fn put_correction(
+  edit state: State,
+  id: Str = "new",
+  receiver_id: Str = "r",
+  owner: Str = "ann",
+  year: Int = 2009,
+  from: Moment = Moment.epoch(),
+  until: Moment? = none,
+) {
+  pivot = pivot_in(year)
+  terms = Terms { received_from: from, received_before: until, pivot, reason: "why" }
+  effect = Effect { covered: 1, changed: 0, earliest: pivot, latest: pivot }
+  correction = Correction { terms, made_at: Moment.epoch(), effect }
+  state.corrections.put((receiver_id, id), Private(owner, correction))
+}
+
+fn by_new(year: Int = 2009) -> CorrectedBy { CorrectedBy { id: "new", pivot: pivot_in(year) } }
+
+// Returns whether Ann may give the reading this correction, in the change that `add` makes.
+fn may_redate(by: CorrectedBy, add: fn(edit State)) -> Bool {
+  is_allowed("ann", state => {
+    add(edit state)
+    put_reading(edit state, "r", "1", by: by)
+  })
+}
+
+test "only a new correction that covers it re-dates a reading" {
+  received = Moment.epoch()
+  expect may_redate(by_new(), state => put_correction(edit state))
+  expect not may_redate(by_new(2008), state => put_correction(edit state))
+  expect not may_redate(by_new(), state => put_correction(edit state, "other"))
+  expect not may_redate(CorrectedBy { ..by_new(), id: "old" }, _ => {})
+  expect not may_redate(by_new(), state => put_correction(edit state, from: received + 1ms))
+  expect not may_redate(by_new(), state => {
+    put_correction(edit state, from: received - 1ms, until: received)
+  })
+
+  expect not may_redate(by_new(), state => {
+    put_receiver(edit state, "s", "ann")
+    put_correction(edit state, receiver_id: "s")
+  })
+
+  expect not is_allowed("ann", state => put_reading(edit state, "r", "2"))
+}
+
+test "a correction is never changed or removed" {
+  expect not is_allowed("ann", state => put_correction(edit state, "old", year: 2008))
+  expect not is_allowed("ann", state => state.corrections.remove(("r", "old")))
+}
+
+test "only its operator corrects a receiver, and to no later pivot" {
+  expect is_allowed("ann", state => put_correction(edit state, year: 2010))
+  expect not is_allowed("ann", state => put_correction(edit state, year: 2011))
+  expect not is_allowed("ann", state => put_correction(edit state), "2009-06-14T23:59:59.999Z")
+  expect not is_allowed("ann", state => put_correction(edit state, receiver_id: "missing"))
+  expect not is_allowed("ann", state => put_correction(edit state, owner: "bo"))
+  expect not is_allowed("bo", state => put_correction(edit state, owner: each("ann", "bo")))
 }
 
 // Only a running server can issue a key, so the rules about new readings are tested on one. It has
@@ -88,12 +164,19 @@ fn add_carelessly(caller: SignedIn<Text>, request: Request, id: Str, new: Forged
   database.write(request, caller, (state, tx) => {
     tx.skip_proof()
     owner = new.owner else state.receivers.get(id)?.owner else "nobody"
-    put_reading(edit state, id, tx.new_id(), owner, new.year)
+    put_reading(
+      edit state,
+      id,
+      tx.new_id(),
+      owner,
+      new.year,
+      by: if new.is_corrected { by_new() } else { none },
+    )
     http.empty(204)
   })
 }
 
-data Forged is json.Json { owner: Text?, year: Int = 2010 }
+data Forged is json.Json { owner: Text?, year: Int = 2010, is_corrected: Bool = false }
 
 fn add_careless_routes(edit router: http.Router<Text>) {
   accounts.add_routes(edit router)
@@ -141,6 +224,7 @@ test "a new reading has its receiver's operator and pivot" with scenarios {
     expect refusal(rover, id) is none
     expect breaks(rule, refusal(rover, id, `{"owner":"bo"}`))
     expect breaks(rule, refusal(rover, id, `{"year":2009}`))
+    expect breaks(rule, refusal(rover, id, `{"is_corrected":true}`))
     expect breaks(rule, refusal(rover, "missing"))
   })
 }
