@@ -8,6 +8,7 @@ import server/http { Created, Reply, Request, Response, SignedIn }
 import server/private_rows { Private }
 import server/verbs { Verbs }
 import ./access
+import ./paging { PageQuery }
 import ./receivers
 import ./state { CorrectedBy, Correction, database, Effect, Reading, State, Terms }
 import ./weeks { Pivot }
@@ -15,9 +16,11 @@ import ./weeks { Pivot }
 pub fn add_routes(edit router: http.Router<Text>) {
   router.write("POST /receivers/:id/corrections", make)
   router.read("POST /receivers/:id/corrections/preview", preview)
+  router.read("GET /receivers/:id/corrections", list)
 }
 
 const max_covered = 50_000
+const max_corrections = 1_000
 
 // A reading that a correction covers, as it is before that's made.
 data Covered { key: (Text, Text), reading: Reading }
@@ -63,7 +66,12 @@ fn plan(state: State, viewer: access.Viewer, id: Str, terms: Terms, now: Moment)
     fail error.conflict("That pivot is after the receiver's own.", code: "later_pivot")
   }
 
-  find_covered(state, viewer, id, terms)
+  covered = find_covered(state, viewer, id, terms)
+  if state.corrections.count_under(id) >= max_corrections {
+    fail error.conflict("This receiver has too many corrections.", code: "too_many_corrections")
+  }
+
+  covered
 }
 
 fn preview(caller: SignedIn<Text>, request: Request, id: Str, terms: Terms) -> Effect {
@@ -104,4 +112,25 @@ fn make(caller: SignedIn<Text>, request: Request, id: Str, terms: Terms) -> Resp
   if response.is_repeat { fields.push(("repeat", "true")) }
   logging.info("readings corrected", fields)
   response
+}
+
+data CorrectionsResponse { corrections: List<CorrectionResponse>, next: Text? }
+CorrectionsResponse is Json { writes_null = true }
+
+fn list(
+  caller: SignedIn<Text>,
+  request: Request,
+  id: Str,
+  query: PageQuery,
+) -> CorrectionsResponse {
+  database.read(request, state => {
+    viewer = access.viewer_for(caller)
+    _ = access.receiver(state, viewer, id)
+    newest_first = state.corrections.all().under(id).reversed()
+    page = newest_first.page(query.from, query.limit, ((_, correction_id), stored) => {
+      response_for(correction_id, try viewer.read(stored))
+    })
+
+    CorrectionsResponse { corrections: page.items, next: page.next }
+  })
 }

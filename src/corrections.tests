@@ -57,6 +57,7 @@ fn all_lists(operator: TestClient, id: Str) -> List<Text> {
     "/receivers/{id}/readings",
     "/receivers/{id}/readings?pivot=original",
     "/receivers/{id}/readings?pivot=current",
+    "/receivers/{id}/corrections",
     "/receivers/{id}/near-end?weeks=1024",
     "/near-end?weeks=1024",
   ]
@@ -79,6 +80,7 @@ test "a preview says what a correction would do, and changes nothing" {
 
     b_and_c = terms("2026-08-09T00:00:00Z", "2026-01-01", before: "2026-12-06T00:00:00Z")
     expect effect(preview_correction(ann, id, b_and_c)) == (2, 1, "2026-08-09", "2026-08-16")
+    expect ann.get("/receivers/{id}/corrections").body == `{"corrections":[],"next":null}`
     expect all_lists(ann, id) == earlier
   })
 }
@@ -243,5 +245,57 @@ test "a corrected date is measured to the end of the current window, and outlast
     _ = move_pivot(ann, id, "2027-01-07")
     expect datings(ann, id) == [("2026-12-06", "2008-01-01", by)]
     expect ann.get("/near-end").int_at("receivers.size") == 0
+  })
+}
+
+test "the last correction wins, and the list shows each as it was made" {
+  with_server(() => {
+    RunOut { ann, id, rover, .. } = run_out_receiver()
+    first = correct(ann, id, since_run_out())
+    _ = post_reading(rover, 404)
+    second =
+      correct(ann, id, terms("2026-12-01T00:00:00Z", "2007-01-01", before: "2027-01-01T00:00:00Z"))
+    expect effect(second) == (1, 1, "2007-04-22", "2007-04-22")
+    expect second.text_at("received_before") == "2027-01-01T00:00:00.000Z"
+    expect datings(ann, id)[1..3] == [
+      ("2007-04-22", "2007-01-01", second.text_at("id")),
+      ("2026-08-16", "2026-01-01", first.text_at("id")),
+    ]
+
+    path = "/receivers/{id}/corrections"
+    expect ann.get(path).body == "\{\"corrections\":[{second.body},{first.body}],\"next\":null}"
+    page = ann.get("{path}?limit=1")
+    expect page.json_at("corrections") == "[{second.body}]"
+    expect ann.get("{path}?limit=1&from={page.text_at("next")}").body
+      == "\{\"corrections\":[{first.body}],\"next\":null}"
+
+    expect sign_up("bo").get(path).status() == 404 and rover.get(path).status() == 401
+  })
+}
+
+test "a receiver has at most 1,000 corrections" {
+  set_time_limit(5m)
+  with_server(() => {
+    RunOut { ann, id, .. } = run_out_receiver()
+    for _ in 0..999 { expect correct(ann, id, since_run_out()).status() == 201 }
+    expect preview_correction(ann, id, since_run_out()).status() == 200
+    once = ann.with_header("idempotency-key", "last")
+    last = correct(once, id, since_run_out())
+    expect last.status() == 201 and last.int_at("changed") == 0
+
+    earlier = all_lists(ann, id)
+    for route in ["corrections", "corrections/preview"] {
+      path = "/receivers/{id}/{route}"
+      expect refusal(ann.post(path, since_run_out("2007-01-01"))) == (409, "too_many_corrections")
+      expect refusal(ann.post(path, terms("2027-01-01T00:00:00Z", "2007-01-01")))
+        == (409, "no_readings")
+    }
+
+    expect correct(once, id, since_run_out()).body == last.body
+    expect all_lists(ann, id) == earlier
+
+    (other_id, other) = add_rover(ann, "2026-01-01")
+    _ = post_reading(other, 404)
+    expect correct(ann, other_id, since_run_out()).status() == 201
   })
 }
