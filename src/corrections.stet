@@ -14,8 +14,13 @@ import ./state { CorrectedBy, Correction, database, Effect, Reading, State, Term
 import ./weeks { Pivot }
 
 pub fn add_routes(edit router: http.Router<Text>) {
-  router.write("POST /receivers/:id/corrections", make)
-  router.read("POST /receivers/:id/corrections/preview", preview)
+  // The largest correction needs more than the second of CPU time that a change usually gets. With
+  // a time limit, these take turns with other requests instead, though other changes have to wait.
+  router.with(http.Options { time_limit: 30s }, group => {
+    group.write("POST /receivers/:id/corrections", make)
+    group.read("POST /receivers/:id/corrections/preview", preview)
+  })
+
   router.read("GET /receivers/:id/corrections", list)
 }
 
