@@ -1,10 +1,13 @@
-// Compares the server with a plain model, after drawn posts, pivot moves, changes of the clock and
-// restarts. The model keeps every reading in a list and scans it. It's written from the spec, and
-// shares no code with the server.
+// Compares the server with a plain model, after drawn posts, pivot moves, corrections, changes of
+// the clock and restarts. The model keeps every reading and correction in a list, and scans them.
+// It's written from the spec, and shares no code with the server.
 import json
 import time { Date }
 import server/scenarios { TestClient, kill, power_loss, start }
-import ./clients { add_rover, log_in, move_pivot, post_reading, set_clock, sign_up }
+import ./clients {
+  add_rover, correct, log_in, move_pivot, post_reading, preview_correction, refusal, set_clock,
+  sign_up, terms,
+}
 import ./main as registry
 
 with scenarios
@@ -52,12 +55,26 @@ table Move   | days: Int {
   a_window   | 7_168
 }
 
+// A correction's pivot, as days after its receiver's.
+table Shift     | days: Int {
+  a_day_later   | 1
+  same          | 0
+  a_week_back   | -7
+  a_year_back   | -357
+  a_window_back | -7_168
+}
+
+// Where a correction's range starts or ends. The readings are counted round in the order they came.
+type Edge = open | at(Nth) | just_after(Nth)
+type Nth = Int where 0 <= it <= 5
+
 type Count = Int where 0 <= it <= 1023
 
 type Action =
   | post_at(Unit, Place, Second)
   | post(Unit, Count, Second)
   | move(Unit, Move)
+  | correct(Unit, Edge, Edge, Shift)
   | set_clock(Unit, Today)
   | restart(Stop)
 
@@ -65,14 +82,26 @@ type Stop = sigterm | crash | power_cut
 type Actions = List<Action> where it.size <= 24
 
 // Days and weeks are counted from 1980-01-06, when week 0 began.
-data Posted { id: Text, week: Int, seconds: Int, body: Text }
+data Dated {
+  id: Text,
+  count: Int,
+  seconds: Int,
+  received_at: Moment,
+  time_of_day: Text,
+  pivot_day: Int,
+  correction: Text? = none,
+}
+
+// `stored` is how many readings its receiver had when it was made.
+data Corrected { id: Text, from: Moment, until: Moment?, pivot_day: Int, stored: Int, body: Text }
 
 data Rover {
   id: Text,
   operator: Int,
   client: TestClient,
   pivot_day: Int,
-  posted: List<Posted> = [],
+  posted: List<Dated> = [],
+  corrections: List<Corrected> = [],
 }
 
 fn date_of(text: Str) -> Date { Date.parse(text) else panic("that's a date") }
@@ -85,25 +114,130 @@ fn day_text(day: Int) -> Text {
 
 fn Rover.last_week(self) -> Int { @pivot_day / 7 + 1023 }
 
-fn Rover.post(edit self, count: Int, seconds: Int) {
+fn Dated.week(self) -> Int {
   var week = @pivot_day / 7
-  while week % 1024 != count { week += 1 }
-
-  reply = post_reading(@client, count, seconds)
-  expect reply.status() == 201 and reply.int_at("full_week") == week
-  expect reply.int_at("week") == count and reply.int_at("seconds") == seconds
-  expect reply.text_at("date") == day_text(week * 7 + seconds / 86_400)
-  @posted.push(Posted { id: reply.text_at("id"), week, seconds, body: reply.body })
+  while week % 1024 != @count { week += 1 }
+  week
 }
 
-// A reading in a list of those near the end, with the JSON that was sent when it was posted.
+fn Dated.day(self) -> Int { @week() * 7 + @seconds / 86_400 }
+
+fn Dated.body(self) -> Text {
+  json.object()
+    .put("id", @id)
+    .put("week", @count)
+    .put("seconds", @seconds)
+    .put("received_at", @received_at)
+    .put("pivot", day_text(@pivot_day))
+    .put("full_week", @week())
+    .put("date", day_text(@day()))
+    .put("time", @time_of_day)
+    .put("correction", @correction)
+    .finish()
+}
+
+fn Rover.post(edit self, count: Int, seconds: Int) {
+  reply = post_reading(@client, count, seconds)
+  posted = Dated {
+    id: reply.text_at("id"),
+    count,
+    seconds,
+    received_at: time.parse(reply.text_at("received_at")) else panic("that's a time"),
+    time_of_day: reply.text_at("time"),
+    pivot_day: @pivot_day,
+  }
+
+  expect reply.status() == 201 and reply.body == posted.body()
+  @posted.push(posted)
+}
+
+fn is_in_range(reading: Dated, from: Moment, until: Moment?) -> Bool {
+  reading.received_at >= from and not (until is some(end) and reading.received_at >= end)
+}
+
+// Returns its readings in the order they came, each dated by the last correction that covers it.
+fn Rover.corrected(self) -> List<Dated> {
+  List.filled_by(@posted.size, i => {
+    posted = @posted[i]
+    last = @corrections.last_where(
+      made => i < made.stored and is_in_range(posted, made.from, made.until)
+    )
+    if last is some(made) {
+      Dated { ..posted, pivot_day: made.pivot_day, correction: made.id }
+    } else {
+      posted
+    }
+  })
+}
+
+fn Rover.time_at(self, edge: Edge) -> Moment? {
+  if @posted.is_empty() { return none }
+  match edge {
+    :open => none
+    :at(nth) => @posted[nth % @posted.size].received_at
+    :just_after(nth) => @posted[nth % @posted.size].received_at + 1ms
+  }
+}
+
+// Previews a correction, and then makes it.
+fn Rover.correct(
+  edit self,
+  operator: TestClient,
+  first: Edge,
+  last: Edge,
+  pivot_day: Int,
+  today: Int,
+) {
+  (from, until) = (@time_at(first) else Moment.epoch(), @time_at(last))
+  end_text = until.map(end => time.format(end))
+  body = terms(time.format(from), day_text(pivot_day), end_text)
+  replies = [preview_correction(operator, @id, body), correct(operator, @id, body)]
+  covered = @corrected().filter(reading => is_in_range(reading, from, until))
+  refused: (Int, Text)? = if until is some(end) and end <= from {
+    (400, "bad_request")
+  } else if pivot_day > today {
+    (400, "future_pivot")
+  } else if pivot_day > @pivot_day {
+    (409, "later_pivot")
+  } else if covered.is_empty() {
+    (409, "no_readings")
+  } else {
+    none
+  }
+
+  if refused is some(expected) {
+    for reply in replies { expect refusal(reply) == expected }
+    return
+  }
+
+  days = covered.map(reading => Dated { ..reading, pivot_day }.day()).sorted()
+  changed = covered.count(reading => Dated { ..reading, pivot_day }.day() != reading.day())
+  expect replies[0].status() == 200 and replies[1].status() == 201
+  for reply in replies {
+    expect reply.int_at("covered") == covered.size and reply.int_at("changed") == changed
+    expect reply.text_at("earliest") == day_text(days[0])
+    expect reply.text_at("latest") == day_text(days[days.size - 1])
+  }
+
+  made = replies[1]
+  @corrections.push(Corrected {
+    id: made.text_at("id"),
+    from,
+    until,
+    pivot_day,
+    stored: @posted.size,
+    body: made.body,
+  })
+}
+
+// A reading in a list of those near the end, with its JSON.
 data Near { weeks_left: Int, reading: Text }
 
 // The nearest is first. Of two with the same time, that's the one that came later.
 fn Rover.near_end(self, margin: Int) -> List<Near> {
-  by_date = @posted.sorted_by(posted => (posted.week, posted.seconds)).reversed()
+  by_date = @corrected().sorted_by(dated => (dated.week(), dated.seconds)).reversed()
   by_date
-    .map(posted => Near { weeks_left: @last_week() - posted.week, reading: posted.body })
+    .map(dated => Near { weeks_left: @last_week() - dated.week(), reading: dated.body() })
     .filter(near => near.weeks_left < margin)
 }
 
@@ -156,9 +290,19 @@ fn check_near_end(operator: TestClient, fleet: [Rover], today: Int, margin: Int?
 
 fn check_stored(operator: TestClient, rover: Rover, limit: Int) {
   expect operator.get("/receivers/{rover.id}").text_at("pivot") == day_text(rover.pivot_day)
-  listed = read_list(operator, "/receivers/{rover.id}/readings?", "readings", limit)
-  expect listed.map(item => item.root().json())
-    == rover.posted.reversed().map(posted => posted.body)
+  views = [
+    ("", rover.corrected()),
+    ("pivot=original", rover.posted),
+    ("pivot=current", rover.posted.map(posted => Dated { ..posted, pivot_day: rover.pivot_day })),
+  ]
+  for (query, expected) in views {
+    listed = read_list(operator, "/receivers/{rover.id}/readings?{query}", "readings", limit)
+    expect listed.map(item => item.root().json()) == expected.reversed().map(dated => dated.body())
+  }
+
+  record = read_list(operator, "/receivers/{rover.id}/corrections?", "corrections", limit)
+  expect record.map(item => item.root().json())
+    == rover.corrections.reversed().map(made => made.body)
 }
 
 // The widest margin, and for each reading and each receiver, the one that just takes it in and the
@@ -204,6 +348,10 @@ fn play(actions: [Action], limit: Int) {
             expect reply.status() == 200
             rover.pivot_day = day
           }
+        }
+        :correct(unit, first, last, shift) => {
+          edit rover = rovers[Int(unit)]
+          rover.correct(operators[rover.operator], first, last, rover.pivot_day + shift.days, today)
         }
         :set_clock(unit, to) => {
           today = rovers[Int(unit)].last_week() * 7 + 6 - to.days_left
@@ -292,4 +440,50 @@ test "the lists agree with a plain scan when one receiver fills many pages" {
   }
 
   play(actions, 2)
+}
+
+// The clock goes back here, so the readings' times aren't in the order that they came, and the last
+// one comes within the ranges of corrections that were already made.
+test "the lists agree with a plain scan as corrections overlap" {
+  set_time_limit(2m)
+  play(
+    [
+      :post_at(:ann_1, :last_week, :first),
+      :post_at(:bo_1, :last_week, :first),
+      :set_clock(:ann_1, :just_run_out),
+      :post_at(:ann_1, :first_week, :last),
+      :post_at(:ann_2, :last_week, :last),
+      :set_clock(:ann_1, :newly_near),
+      :post_at(:ann_1, :just_near, :midweek),
+      :move(:ann_1, :a_year),
+      :correct(:ann_1, :at(2), :open, :same),
+      :correct(:ann_1, :open, :at(1), :a_window_back),
+      :correct(:ann_1, :just_after(0), :just_after(2), :a_week_back),
+      :correct(:ann_1, :at(1), :at(2), :same),
+      :correct(:ann_1, :just_after(1), :open, :same),
+      :correct(:ann_1, :open, :open, :a_day_later),
+      :restart(:crash),
+      :post_at(:ann_1, :last_week, :first),
+      :move(:ann_1, :a_week),
+      :set_clock(:ann_1, :window_begins),
+      :correct(:ann_1, :open, :open, :a_day_later),
+      :post_at(:ann_1, :second_to_last, :first),
+    ],
+    each(1, 3),
+  )
+}
+
+type Redatings = List<(Place, Edge, Edge, Shift)> where it.size <= 8
+
+// Drawn runs seldom correct a receiver that has readings.
+test "the lists agree with a plain scan as one receiver is corrected again and again" (
+  steps: Redatings,
+) {
+  set_time_limit(5m)
+  var actions = List<Action>()
+  for (place, first, last, shift) in steps {
+    actions.extend([:post_at(:ann_2, place, :midweek), :correct(:ann_2, first, last, shift)])
+  }
+
+  play(actions, 3)
 }
