@@ -1,4 +1,5 @@
 // These tests run the real server, and correct readings on it.
+import tasks
 import server/scenarios { TestClient, anonymous, checkpoint, kill, power_loss, start }
 import ./clients {
   add_rover, correct, log_in, move_pivot, post_reading, preview_correction, refusal, set_clock,
@@ -297,5 +298,91 @@ test "a receiver has at most 1,000 corrections" {
     (other_id, other) = add_rover(ann, "2026-01-01")
     _ = post_reading(other, 404)
     expect correct(ann, other_id, since_run_out()).status() == 201
+  })
+}
+
+// Returns a receiver with three readings, which are dated from 2045 unless they're corrected to the
+// pivot 2025-01-01.
+fn misdated_receiver() -> (TestClient, Text, TestClient) {
+  ann = sign_up("ann")
+  (id, rover) = add_rover(ann, "2026-01-01")
+  for week in 348..=350 { _ = post_reading(rover, week) }
+  (ann, id, rover)
+}
+
+// This runs many times, with a crash, a power loss, a full disk or a failed sync at each write.
+test "whatever fails, a correction is all or nothing, and its retry makes just one" {
+  set_time_limit(120s)
+  with_server(() => {
+    (ann, id, _) = misdated_receiver()
+    once = ann.with_header("idempotency-key", "mend")
+    (earlier, accepted) = (all_lists(ann, id), ann.get("/receivers/{id}/readings").body)
+    since = checkpoint()
+    reply = simulate(() => correct(once, id, since_run_out("2025-01-01")))
+
+    // The server is running again now. A call that was cut off has no status.
+    found = all_lists(ann, id)
+    made = correct(once, id, since_run_out("2025-01-01"))
+    expect found == all_lists(ann, id) or (found == earlier and reply.end is not :status(201))
+    if reply.end is :status(201) { expect reply.body == made.body }
+
+    expect effect(made) == (3, 3, "2025-12-07", "2025-12-21")
+    by = made.text_at("id")
+    expect datings(ann, id) == [
+      ("2025-12-21", "2025-01-01", by),
+      ("2025-12-14", "2025-01-01", by),
+      ("2025-12-07", "2025-01-01", by),
+    ]
+    expect ann.get("/receivers/{id}/near-end?weeks=1024").int_at("readings.size") == 0
+    expect ann.get("/receivers/{id}/corrections").json_at("corrections") == "[{made.body}]"
+    expect ann.get("/receivers/{id}/readings?pivot=original").body == accepted
+    expect since.was_logged("readings corrected receiver=\"{id}\"")
+  })
+}
+
+test "when corrections, a post and a list race, each sees whole corrections, and the last wins" {
+  set_time_limit(120s)
+  with_server(() => {
+    (ann, id, rover) = misdated_receiver()
+    replies = simulate(only: [], () => tasks.map_index(4, i => match i {
+      0 => correct(ann, id, since_run_out("2025-01-01"))
+      1 => correct(ann, id, since_run_out("2026-01-01"))
+      2 => post_reading(rover, 351)
+      else => ann.get("/receivers/{id}/readings")
+    }))
+
+    seen = replies[3]
+    size = seen.int_at("readings.size")
+    expect Set.of(List.filled_by(3, i => seen.json_at("readings.{size - 1 - i}.correction"))).size
+      == 1
+
+    // Ids are in the order that things were saved.
+    made = replies[..2].sorted_by(reply => reply.text_at("id"))
+    for reply in made {
+      expect reply.int_at("covered")
+        == if replies[2].text_at("id") < reply.text_at("id") { 4 } else { 3 }
+    }
+
+    expect ann.get("/receivers/{id}/corrections").json_at("corrections")
+      == "[{made[1].body},{made[0].body}]"
+    shown = datings(ann, id)
+    expect shown.size == 4
+    for i, (_, pivot, by) in shown {
+      is_covered = i > 0 or made[1].int_at("covered") == 4
+      expect by == if is_covered { made[1].text_at("id") } else { "" }
+      expect pivot == if is_covered { made[1].text_at("pivot") } else { "2026-01-01" }
+    }
+  })
+}
+
+test "a receiver that's stored with a future pivot can be corrected, but not to that pivot" {
+  with_server(() => {
+    set_clock("2062-01-01")
+    (id, rover) = add_rover(sign_up("ann"), "2062-01-01")
+    set_clock("2027-01-07")
+    ann = log_in("ann")
+    expect post_reading(rover, 404).text_at("date") == "2066-04-04"
+    expect refusal(correct(ann, id, since_run_out("2062-01-01"))) == (400, "future_pivot")
+    expect effect(correct(ann, id, since_run_out())) == (1, 1, "2027-01-03", "2027-01-03")
   })
 }
