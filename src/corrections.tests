@@ -89,16 +89,20 @@ test "a preview says what a correction would do, and changes nothing" {
 test "a range takes in its start and leaves out its end, however its times are written" {
   with_server(() => {
     RunOut { ann, id, .. } = run_out_receiver()
+    (a, c, d) = ("2044-08-21", "2026-08-16", "2026-12-06")
     ranges = [
-      ("2026-08-16T00:00:00.000Z", "2026-12-06T00:00:00.001Z", 2),
-      ("2026-08-16T00:00:00.001Z", "2026-12-06T00:00:00.001Z", 1),
-      ("2026-08-16T00:00:00.000001Z", "2026-12-06T00:00:00.000001Z", 1),
-      ("2026-08-16T02:00:00+02:00", "2026-12-06T02:00:00+02:00", 1),
-      ("0000-01-01T00:00:00Z", "9999-12-31T23:59:59.999Z", 4),
+      ("2026-08-16T00:00:00.000Z", "2026-12-06T00:00:00.001Z", 2, c, d),
+      ("2026-08-16T00:00:00.001Z", "2026-12-06T00:00:00.001Z", 1, d, d),
+      ("2026-08-16T00:00:00.000001Z", "2026-12-06T00:00:00.000001Z", 1, d, d),
+      ("2026-08-16T02:00:00+02:00", "2026-12-06T02:00:00+02:00", 1, c, c),
+      ("0000-01-01T00:00:00Z", "9999-12-31T23:59:59.999Z", 4, "2026-08-09", a),
     ]
-    for (from, before, covered) in ranges {
-      expect preview_correction(ann, id, terms(from, "2026-01-01", before)).int_at("covered")
-        == covered
+    for (from, before, covered, earliest, latest) in ranges {
+      body = terms(from, "2026-01-01", before)
+      for reply in [preview_correction(ann, id, body), correct(ann, id, body)] {
+        expect reply.int_at("covered") == covered
+        expect reply.text_at("earliest") == earliest and reply.text_at("latest") == latest
+      }
     }
 
     open = `{"received_from":"2026-08-16T00:00:00Z","received_before":null,"pivot":"2026-01-01","reason":"x"}`
