@@ -10,7 +10,9 @@ import server/verbs { Verbs }
 import ./access
 import ./paging { PageQuery }
 import ./receivers
-import ./state { CorrectedBy, Correction, database, Effect, Reading, State, Terms }
+import ./state {
+  CorrectedBy, Correction, database, Effect, is_reply_of_write, Reading, State, Terms, write_failed,
+}
 import ./weeks { Pivot }
 
 pub fn add_routes(edit router: http.Router<Text>) {
@@ -30,7 +32,19 @@ const max_corrections = 1_000
 // A reading that a correction covers, as it is before that's made.
 data Covered { key: (Text, Text), reading: Reading }
 
+spec fn is_covered(state: State, operator: Str, id: Str, terms: Terms, each: Covered) -> Bool {
+  each.key.0 == id
+    and state.readings.row(each.key)?.owner == operator
+    and state.reading_at(each.key) == each.reading
+    and terms.covers(each.reading)
+}
+
 fn find_covered(state: State, viewer: access.Viewer, id: Str, terms: Terms) -> List<Covered> {
+  claim if succeeds { 1 <= result.size <= 50_000 }
+  claim if succeeds {
+    every each in result { is_covered(state, viewer.operator(), id, terms, each) }
+  }
+
   var received = state.readings.all_by(it => it.received).under(id).from((id, terms.received_from))
   if terms.received_before is some(end) { received = received.before((id, end)) }
   rows = received.limit(max_covered + 1).to_list()
@@ -42,9 +56,16 @@ fn find_covered(state: State, viewer: access.Viewer, id: Str, terms: Terms) -> L
     fail error.conflict("That covers over {max_covered} readings.", code: "too_many_readings")
   }
 
-  rows.map(((key, stored)) => {
-    Covered { key, reading: viewer.read(stored) else panic("it has its receiver's operator") }
-  })
+  var covered = List<Covered>()
+  for (key, stored) in rows {
+    reading = viewer.read(stored) else panic("a reading has its receiver's operator")
+
+    // A proof can't follow an index on disk.
+    if key.0 != id or not terms.covers(reading) { panic("the index only finds those in the range") }
+    covered.push(Covered { key, reading })
+  }
+
+  covered
 }
 
 fn date_against(pivot: Pivot, reading: Reading) -> Date {
@@ -64,7 +85,19 @@ fn effect_on(covered: [Covered], pivot: Pivot) -> Effect {
 }
 
 // Returns the readings that a correction would cover, or fails with its refusal.
-fn plan(state: State, viewer: access.Viewer, id: Str, terms: Terms, now: Moment) -> List<Covered> {
+fn plan(state: State, viewer: access.Viewer, id: Text, terms: Terms, now: Moment) -> List<Covered> {
+  claim if succeeds {
+    state.receiver_of(viewer.operator(), id) is some(own)
+      and terms.pivot <= own.pivot
+      and terms.pivot.start_of_day() <= now
+      and state.corrections.count_in(:under(id)) < 1_000
+      and 1 <= result.size <= 50_000
+  }
+
+  claim if succeeds {
+    every each in result { is_covered(state, viewer.operator(), id, terms, each) }
+  }
+
   receiver = access.receiver(state, viewer, id)
   if terms.pivot.start_of_day() > now { fail receivers.future_pivot(now) }
   if terms.pivot > receiver.pivot {
@@ -98,17 +131,74 @@ fn response_for(id: Str, correction: Correction) -> CorrectionResponse {
   CorrectionResponse { id, terms: Flat(terms), made_at, effect: Flat(effect) }
 }
 
+// Whether the row is as it was, or else is one that the correction covers, and has only gained
+// `by`.
+spec fn is_kept_or_redated(
+  was: State,
+  now: State,
+  key: (Text, Text),
+  operator: Str,
+  id: Str,
+  terms: Terms,
+  by: CorrectedBy,
+) -> Bool {
+  identical(now.readings.row(key), was.readings.row(key))
+    or (was.reading_at(key) is some(reading)
+      and is_covered(was, operator, id, terms, Covered { key, reading })
+      and now.readings.row(key)?.owner == operator
+      and now.reading_at(key) == Reading { ..reading, correction: by })
+}
+
+fn redate(
+  edit state: State,
+  operator: Str,
+  id: Str,
+  terms: Terms,
+  covered: [Covered],
+  by: CorrectedBy,
+) {
+  proved require every each in covered { is_covered(state, operator, id, terms, each) }
+  claim every each in covered { state.reading_at(each.key)?.correction == by }
+  claim every key: (Text, Text) {
+    is_kept_or_redated(old state, state, key, operator, id, terms, by)
+  }
+
+  for done, each in covered {
+    invariant every i in 0..done { state.reading_at(covered[i].key)?.correction == by }
+    invariant every key: (Text, Text) {
+      is_kept_or_redated(old state, state, key, operator, id, terms, by)
+    }
+
+    state.readings.put(each.key, Private(operator, Reading { ..each.reading, correction: by }))
+  }
+}
+
 // The record and all of the new dates are saved in one change, so a crash keeps all or none.
 fn make(caller: SignedIn<Text>, request: Request, id: Str, terms: Terms) -> Response {
+  claim if succeeds { is_reply_of_write(result) } else { write_failed() }
+  claim if succeeds { logging.info called }
+
   response = database.write(request, caller, (state, tx) => {
+    // It adds one record, with the terms that were sent, and the reply shows that.
+    claim identical(state.receivers, (old state).receivers)
+    claim if succeeds {
+      any correction_id: Text {
+        key = (id, correction_id)
+        (old state).corrections.row(key) is none
+          and state.corrections.differs_only_at((old state).corrections, key)
+          and state.correction_at(key) is some(made)
+          and made.terms == terms
+          and made.made_at == tx.now
+          and identical(result, Created(response_for(correction_id, made)).respond())
+      }
+    }
+
     covered = plan(state, access.writer_for(tx), id, terms, tx.now)
     correction = Correction { terms, made_at: tx.now, effect: effect_on(covered, terms.pivot) }
     by = CorrectedBy { id: tx.new_id(), pivot: terms.pivot }
     state.corrections.insert((id, by.id), Private(tx.user_id, correction))
-    for each in covered {
-      state.readings.put(each.key, Private(tx.user_id, Reading { ..each.reading, correction: by }))
-    }
-
+    redate(edit state, tx.user_id, id, terms, covered, by)
+    prove state.correction_at((id, by.id)) == correction
     Created(response_for(by.id, correction)).respond()
   })
 

@@ -7,7 +7,7 @@ import server/private_rows { Private }
 import server/verbs { Verbs }
 import ./access
 import ./paging { PageSize }
-import ./state { database, is_by_key_of, is_reply_of_write, Reading, write_failed }
+import ./state { CorrectedBy, database, is_by_key_of, is_reply_of_write, Reading, write_failed }
 import ./weeks { Pivot, SecondsIntoWeek, WeekCount }
 
 pub fn add_routes(edit router: http.Router<Text>) {
@@ -63,6 +63,16 @@ pub fn response_for(id: Str, reading: Reading) -> ReadingResponse {
 pub proof fn clock_is_ignored(id: Str, reading: Reading, other_time: Moment) {
   claim response_for(id, Reading { ..reading, received_at: other_time })
     == ReadingResponse { ..response_for(id, reading), received_at: other_time }
+}
+
+// The harm to rule out is that a range that's too wide spoils dates that were right. A reading
+// that's already dated within a correction's window keeps that date.
+pub proof fn date_in_window_is_kept(id: Str, reading: Reading, by: CorrectedBy) {
+  require weeks.week_of(by.pivot)
+    <= response_for(id, reading).full_week
+    < weeks.week_of(by.pivot) + 1024
+  claim response_for(id, Reading { ..reading, correction: by }).date
+    == response_for(id, reading).date
 }
 
 data NewReading is Json { week: WeekCount, seconds: SecondsIntoWeek }

@@ -44,7 +44,12 @@ pub data CorrectedBy { id: Text, pivot: Pivot }
 // The pivot that its date is worked out from.
 pub fn Reading.dating_pivot(self) -> Pivot { @correction?.pivot else @pivot }
 
-pub fn Reading.as_accepted(self) -> Reading { Reading { ..self, correction: none } }
+pub fn Reading.as_accepted(self) -> Reading {
+  claim result.week == @week and result.seconds == @seconds and result.pivot == @pivot
+  claim result.received_at == @received_at and result.correction is none
+
+  Reading { ..self, correction: none }
+}
 
 pub data ReadingIndexes {
   // By the receiver's id, the full week and the seconds into it.
@@ -70,7 +75,10 @@ pub data Terms { received_from: Moment, received_before: Moment?, pivot: Pivot, 
 
 pub Terms is Json { writes_null = true }
 
-fn Terms.covers(self, reading: Reading) -> Bool {
+pub fn Terms.covers(self, reading: Reading) -> Bool {
+  spec at = reading.received_at
+  claim result == (at >= @received_from and not (@received_before is some(end) and at >= end))
+
   @received_from <= reading.received_at and is_before(reading.received_at, @received_before)
 }
 
@@ -98,13 +106,18 @@ pub type State {
 
 pub State is store.Tables
 
-// The claims read rows with these two. This one is none if the receiver is someone else's.
+// The claims read rows with these three. This one is none if the receiver is someone else's.
 pub spec fn State.receiver_of(self, operator: Str, id: Text) -> Receiver? {
   (try @receivers.row(id)).read(private_rows.read_as(operator))
 }
 
 pub spec fn State.reading_at(self, key: (Text, Text)) -> Reading? {
   stored = try @readings.row(key)
+  stored.read(private_rows.read_as(stored.owner))
+}
+
+pub spec fn State.correction_at(self, key: (Text, Text)) -> Correction? {
+  stored = try @corrections.row(key)
   stored.read(private_rows.read_as(stored.owner))
 }
 
