@@ -124,6 +124,7 @@ fn save(
     id = tx.new_id()
     reading = Reading { week: new.week, seconds: new.seconds, received_at: tx.now, pivot }
     state.readings.insert((device.receiver_id, id), Private(operator, reading))
+    prove state.reading_at((device.receiver_id, id)) == reading
     Created(response_for(id, reading)).respond()
   })
 }
