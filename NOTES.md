@@ -1,7 +1,7 @@
 # Notes
 
 ## Open questions about the spec
-None.
+- Should a correction be able to restore a future pivot? A receiver that's already stored with one can be corrected, but the ticket refuses any pivot after today, so correcting again can't bring back the dates that its readings arrived with. `?pivot=original` still shows them.
 
 ## Rules that must always hold
 1. A reading's week, corrected or not, is never before the week of the pivot shown with it, never 1024 or more weeks after it, and has the reported count as its low ten bits.
@@ -16,7 +16,7 @@ None.
 10. No correction is ever edited or removed.
 
 ## Other rules
-- "Today" is the UTC date on the server's clock when a request is handled, and "this week" is the week, from Sunday, that holds it. If the clock is set back by up to a minute, a pivot is still judged by the later time.
+- "Today" is the UTC date on the server's clock when a request is handled, and "this week" is the week, from Sunday, that holds it. If the clock is set back by up to a minute, a pivot is still judged by the later time, except in a preview.
 - A window begins on the Sunday of its pivot's week, so a reading can be dated up to six days before the pivot itself.
 - Pivots are compared by day, so an earlier day of the same week is refused. The same day is accepted and changes nothing.
 - A pivot is from 1980-01-06 to 9980-05-17, so that every day of its window has a four-digit year.
@@ -26,6 +26,11 @@ None.
 - The near-end lists go by that date, and not by the one that `?pivot=original` or `?pivot=current` shows.
 - A correction covers the readings that are already stored and whose `received_at` is in its range. One that's stored later is never covered, even if the clock has been set back.
 - A correction or a preview is refused, in this order, for a bad field (400), a receiver that's missing or another's (404), a pivot after today (400), a pivot after the receiver's own (409), covering no readings or over 50,000 (409), and a receiver that already has 1,000 corrections (409).
+- A correction that changes no date is still made, and its readings then name it.
+- A correction's times may be any RFC 3339 times. They're kept to the microsecond, and shown in UTC with their milliseconds.
+- A correction that's repeated under its idempotency key is logged again, with `repeat=true`. A preview or a refused correction needn't be logged.
+- A retry of a reading gets its first reply, even if it has been corrected since.
+- A correction that's made between two pages of a receiver's near-end list can move a reading to a page that was already read, or show it again.
 - `GET /near-end` lists a receiver once, even if it has no readings or no key. Its `weeks_left_today` is the number of its current window's last week, less the number of this week.
 - Seconds are whole numbers. A fraction is refused, and not rounded. So is 604,800, which is the first second of the next week.
 - Once a receiver's window has run out, its readings are still accepted, and resolve 1024 weeks or more early until its pivot is moved.
