@@ -1,7 +1,7 @@
 # Notes
 
 ## Open questions about the spec
-- Should a correction be able to restore a future pivot? A receiver that's already stored with one can be corrected, but the ticket refuses any pivot after today, so correcting again can't bring back the dates that its readings arrived with. `?pivot=original` still shows them.
+- What should `POST /near-end/move` do if a listed receiver's pivot is later than the one that's sent? The ticket moves every listed receiver, but rule 3 forbids moving that one. It keeps its pivot and is left out of `moved`, and the others move. The other choice is a 409 for the whole request, but then one receiver that's stored with a future pivot could hold up its whole fleet.
 
 ## Rules that must always hold
 1. A reading's week, corrected or not, is never before the week of the pivot shown with it, never 1024 or more weeks after it, and has the reported count as its low ten bits.
@@ -14,6 +14,8 @@
 8. The server's clock never changes the date that a reading resolves to against a given pivot.
 9. A correction is all or nothing, even in a crash. It re-dates every reading that it covers and no other, and the default list and both near-end lists agree on each reading's date.
 10. No correction is ever edited or removed.
+11. `POST /near-end/move` is all or nothing, even in a crash, and `moved` names just the receivers whose pivots it changed.
+12. It never changes a receiver that isn't on the caller's own `GET /near-end` at that moment, or any stored reading's date.
 
 ## Other rules
 - "Today" is the UTC date on the server's clock when a request is handled, and "this week" is the week, from Sunday, that holds it. If the clock is set back by up to a minute, a pivot is still judged by the later time, except in a preview.
@@ -21,7 +23,7 @@
 - Pivots are compared by day, so an earlier day of the same week is refused. The same day is accepted and changes nothing.
 - A pivot is from 1980-01-06 to 9980-05-17, so that every day of its window has a four-digit year.
 - A pivot after today gets 400 `future_pivot`, with today's date in the message. Other refusals come first: 400 `bad_request`, 404, 409 `earlier_pivot`, and the 409 for a full fleet. A move that's refused so is logged, as an earlier pivot is.
-- A receiver that's already stored with a future pivot keeps it, and may be sent that same pivot again.
+- A receiver that's already stored with a future pivot keeps it, and may be sent that same pivot again by itself. A correction can't restore a future pivot, so the dates that its readings arrived with are then only shown by `?pivot=original`.
 - A stored reading is dated against the pivot of the last correction that covered it, or else the one that it arrived under, so moving a receiver's pivot doesn't change its date.
 - The near-end lists go by that date, and not by the one that `?pivot=original` or `?pivot=current` shows.
 - A correction covers the readings that are already stored and whose `received_at` is in its range. One that's stored later is never covered, even if the clock has been set back.
@@ -42,4 +44,5 @@
 - Another operator's receiver gets 404, whatever is happening to it. A receiver's key on an operator's route gets 401, and so does an operator's token on `POST /readings`. A key that has been replaced gets 401, even if that happens while its request is running.
 - Requests for a receiver's key that overlap all succeed, and only the last one's key works.
 - A move of a pivot that's repeated under its idempotency key is logged again, with `repeat=true`. If a move is saved just as its request is cut off, it's only logged when it's retried.
+- `POST /near-end/move` logs each receiver in `moved` as a single move does, and again on a repeat. A listed receiver that keeps a later pivot is logged as a refused move, and one that already has the pivot isn't logged. A future pivot is logged once, with no receiver's id.
 - A reading that's turned away before its receiver is known, as for a bad or replaced key, or whose body is over 64 KiB, needn't be logged with a receiver's id.
