@@ -26,6 +26,19 @@ pub fn move_pivot(operator: TestClient, id: Str, pivot: Str) -> Reply {
   operator.put("/receivers/{id}/pivot", json.object().put("pivot", pivot).finish())
 }
 
+// Moves all the receivers that are near the end. `weeks` is left out if it's none.
+pub fn move_near_end(operator: TestClient, pivot: Str, weeks: Int? = none) -> Reply {
+  var body = json.object().put("pivot", pivot)
+  if weeks is some(margin) { body = body.put("weeks", margin) }
+  operator.post("/near-end/move", body.finish())
+}
+
+// Returns the ids in the reply to that, which has to be a 200.
+pub fn moved(reply: Reply) -> List<Text> {
+  expect reply.status() == 200
+  json.decode<List<Text>>(reply.json_at("moved"))
+}
+
 // Issues the receiver a new key, and returns a client that sends it.
 pub fn device(operator: TestClient, id: Str) -> TestClient {
   as_user("device").with_login(operator.post("/receivers/{id}/key", `{}`), token_at: "key")

@@ -1,8 +1,9 @@
-// The routes that tell an operator whose pivot needs moving. They measure to the end of the window
-// that a receiver has now, so moving its pivot far enough takes it off the list.
+// The routes that tell an operator whose pivot needs moving, and move all of those. They measure to
+// the end of the window that a receiver has now, so moving its pivot far enough takes it off the
+// list.
 import json { Json }
 import time { Date }
-import server/http { Request, SignedIn }
+import server/http { Request, Response, SignedIn }
 import server/private_rows { Private }
 import server/store
 import server/verbs { Verbs }
@@ -16,10 +17,22 @@ import ./weeks { Margin, Pivot }
 pub fn add_routes(edit router: http.Router<Text>) {
   router.read("GET /near-end", list_receivers)
   router.read("GET /receivers/:id/near-end", list_readings)
+
+  // The largest fleet may need more than the second of CPU time that a change usually gets.
+  router.with(http.Options { time_limit: 30s }, group => {
+    group.write("POST /near-end/move", move_listed)
+  })
 }
 
+const usual_margin = 52
+
 // A reading is near the end if it's in the last `weeks` weeks of the window.
-data NearEndQuery { weeks: Margin = 52, from: Text = "", limit: PageSize = paging.usual_size }
+data NearEndQuery {
+  weeks: Margin = usual_margin,
+  from: Text = "",
+  limit: PageSize = paging.usual_size,
+}
+
 NearEndQuery is http.Query
 
 data NearEndReading is Json { weeks_left: Int, reading: ReadingResponse }
@@ -133,26 +146,62 @@ fn entry_for(
   }
 }
 
+// Returns the receiver's entry in the fleet's list, or none if it isn't listed. That shows only its
+// nearest reading, so that a busy receiver can't bury the others.
+fn find_entry(
+  state: State,
+  viewer: access.Viewer,
+  id: Str,
+  receiver: Receiver,
+  today: Date,
+  margin: Margin,
+) -> NearEndReceiver? {
+  found = page_near_end(state, viewer, id, receiver, NearEndQuery { weeks: margin, limit: 1 })
+  entry_for(id, receiver, found.items.first(), today, margin)
+}
+
 data ReceiversResponse { receivers: List<NearEndReceiver>, next: Text? }
 ReceiversResponse is Json { writes_null = true }
 
-// Shows only each receiver's nearest reading, so that a busy receiver can't bury the others.
 fn list_receivers(
   caller: SignedIn<Text>,
   request: Request,
   query: NearEndQuery,
 ) -> ReceiversResponse {
-  only_nearest = NearEndQuery { weeks: query.weeks, limit: 1 }
   today = time.date(Clock.now())
   database.read(request, state => {
     viewer = access.viewer_for(caller)
     fleet = state.receivers.all_with_key(it => it.operator, viewer.operator())
     page = fleet.page(query.from, query.limit, (id, stored) => {
-      receiver = try viewer.read(stored)
-      found = page_near_end(state, viewer, id, receiver, only_nearest)
-      entry_for(id, receiver, found.items.first(), today, query.weeks)
+      find_entry(state, viewer, id, try viewer.read(stored), today, query.weeks)
     })
 
     ReceiversResponse { receivers: page.items, next: page.next }
+  })
+}
+
+// Returns the ids on all pages of the fleet's list, in its order.
+fn listed_ids(state: State, viewer: access.Viewer, today: Date, margin: Margin) -> List<Text> {
+  var ids = List<Text>()
+  for (id, stored) in state.receivers.all_with_key(it => it.operator, viewer.operator()).to_list() {
+    receiver = viewer.read(stored) else panic("a fleet has only its operator's receivers")
+    if find_entry(state, viewer, id, receiver, today, margin) is not none { ids.push(id) }
+  }
+
+  ids
+}
+
+data Move is Json { pivot: Pivot, weeks: Margin = usual_margin }
+data MoveResponse is Json { moved: List<Text> }
+
+// The list is read in the change that moves it, so it can't be out of date, and a crash keeps all
+// of the moves or none.
+fn move_listed(caller: SignedIn<Text>, request: Request, move: Move) -> Response {
+  database.write(request, caller, (state, tx) => {
+    // This is the list's own clock. `tx.now` is ahead of it just after it has been set back.
+    today = time.date(Clock.now())
+    listed = listed_ids(state, access.writer_for(tx), today, move.weeks)
+    moved = receivers.advance_pivots(edit state, tx, listed, move.pivot)
+    http.json_of(200, MoveResponse { moved })
   })
 }

@@ -159,3 +159,19 @@ fn set_pivot(edit state: State, tx: Tx, id: Text, pivot: Pivot) -> Receiver {
   state.receivers.put(id, Private(tx.user_id, receiver))
   receiver
 }
+
+// Gives `pivot` to each of these receivers that has an earlier one, and returns their ids. A pivot
+// only moves forward, so the others keep theirs.
+pub fn advance_pivots(edit state: State, tx: Tx, ids: [Text], pivot: Pivot) -> List<Text> {
+  if pivot.start_of_day() > tx.now { fail future_pivot(tx.now) }
+
+  var moved = List<Text>()
+  for id in ids {
+    if access.receiver(state, access.writer_for(tx), id).pivot < pivot {
+      _ = set_pivot(edit state, tx, id, pivot)
+      moved.push(id)
+    }
+  }
+
+  moved
+}

@@ -1,0 +1,192 @@
+// These tests run the real server, and move all the receivers that are near the end.
+import server/scenarios { TestClient, anonymous, kill, power_loss, start }
+import ./clients {
+  add_rover, correct, device, log_in, move_near_end, moved, post_reading, refusal, register,
+  set_clock, sign_up, terms,
+}
+import ./main as registry
+
+with scenarios
+
+fn with_server(scenario: fn()) { scenarios.run(registry.main, scenario) }
+
+data Fleet { ann: TestClient, p: Text, q: Text, r: Text, s: Text }
+
+// On 2027-01-07, these have -21, 31, 135 and 970 weeks left.
+const first_pivots: List<Text> = ["2007-01-01", "2008-01-01", "2010-01-01", "2026-01-01"]
+
+fn fleet_on_january_7() -> Fleet {
+  set_clock("2027-01-07")
+  ann = sign_up("ann")
+  ids = first_pivots.map(pivot => register(ann, pivot).text_at("id"))
+  Fleet { ann, p: ids[0], q: ids[1], r: ids[2], s: ids[3] }
+}
+
+// Returns one field of each receiver in a list.
+fn column(operator: TestClient, path: Str, field: Str) -> List<Text> {
+  page = operator.get(path)
+  List.filled_by(page.int_at("receivers.size"), i => page.text_at("receivers.{i}.{field}"))
+}
+
+fn pivots(operator: TestClient) -> List<Text> { column(operator, "/receivers", "pivot") }
+
+fn listed(operator: TestClient) -> List<Text> { column(operator, "/near-end", "receiver.id") }
+
+test "one request moves the listed receivers and no others, and that survives a restart" {
+  with_server(() => {
+    Fleet { ann, p, q, .. } = fleet_on_january_7()
+    expect moved(move_near_end(ann, "2026-06-01")) == [p, q]
+    expect pivots(ann) == ["2026-06-01", "2026-06-01", "2010-01-01", "2026-01-01"]
+    expect listed(ann) == []
+
+    earlier = ann.get("/receivers").body
+    again = move_near_end(ann, "2026-06-01")
+    expect again.status() == 200 and again.body == `{"moved":[]}`
+    if each(true, false) { kill() } else { power_loss() }
+    start([])
+    expect ann.get("/receivers").body == earlier
+  })
+}
+
+test "a move takes in the same weeks as the list" {
+  with_server(() => {
+    Fleet { ann, p, q, r, .. } = fleet_on_january_7()
+    expect moved(move_near_end(ann, "2026-06-01", 31)) == [p]
+    expect moved(move_near_end(ann, "2026-06-01", 135)) == [q]
+    expect moved(move_near_end(ann, "2026-06-01", 136)) == [r]
+
+    // These have 51 and 52 weeks left.
+    near = register(ann, "2008-05-24").text_at("id")
+    _ = register(ann, "2008-05-25")
+    expect moved(move_near_end(ann, "2026-06-01")) == [near]
+  })
+}
+
+test "a reading can bring its receiver into a move, which keeps its key and its dates" {
+  with_server(() => {
+    Fleet { ann, p, q, r, .. } = fleet_on_january_7()
+    rover = device(ann, p)
+    posted = [(p, post_reading(rover, 400)), (r, post_reading(device(ann, r), 539))]
+    expect posted.map(((_, reply)) => reply.text_at("date")) == ["2007-04-22", "2029-08-05"]
+    expect moved(move_near_end(ann, "2026-06-01")) == [p, q, r]
+    for (id, reply) in posted {
+      expect ann.get("/receivers/{id}/readings").json_at("readings") == "[{reply.body}]"
+      expect reply.json_at("correction") == "null"
+      expect ann.get("/receivers/{id}/corrections").int_at("corrections.size") == 0
+    }
+
+    later = post_reading(rover, 404)
+    expect later.text_at("date") == "2027-01-03" and later.text_at("pivot") == "2026-06-01"
+    expect correct(ann, p, terms("2027-01-07T00:00:00Z", "2026-06-01")).status() == 201
+    expect ann.get("/receivers/{p}/readings").text_at("readings.1.date") == "2026-12-06"
+  })
+}
+
+test "a listed receiver that already has the pivot isn't named as moved" {
+  with_server(() => {
+    Fleet { ann, p, q, .. } = fleet_on_january_7()
+    expect moved(move_near_end(ann, "2008-01-01")) == [p]
+    expect listed(ann) == [p, q]
+    page = ann.get("/near-end")
+    for i in 0..2 { expect page.int_at("receivers.{i}.weeks_left_today") == 31 }
+  })
+}
+
+test "a listed receiver keeps a later pivot, even by a day, and the others move" {
+  with_server(() => {
+    Fleet { ann, p, q, .. } = fleet_on_january_7()
+    last = register(ann, "2007-06-01").text_at("id")
+    expect moved(move_near_end(ann, "1980-01-06")) == []
+    expect moved(move_near_end(ann, "2007-12-31")) == [p, last]
+    expect pivots(ann) == ["2007-12-31", "2008-01-01", "2010-01-01", "2026-01-01", "2007-12-31"]
+    expect listed(ann) == [p, q, last]
+  })
+}
+
+test "a listed receiver that's stored with a future pivot doesn't hold up its fleet" {
+  with_server(() => {
+    set_clock("2027-06-01")
+    (ahead, rover) = add_rover(sign_up("ann"), "2027-06-01")
+    set_clock("2027-01-07")
+    ann = log_in("ann")
+    run_out = register(ann, "2007-01-01").text_at("id")
+    _ = post_reading(rover, 404)
+    expect Set.of(listed(ann)) == Set.of([ahead, run_out])
+    expect refusal(move_near_end(ann, "2027-06-01")) == (400, "future_pivot")
+    expect moved(move_near_end(ann, "2027-01-07")) == [run_out]
+    expect ann.get("/receivers/{ahead}").text_at("pivot") == "2027-06-01"
+  })
+}
+
+test "a bad move is refused, and changes nothing" {
+  with_server(() => {
+    Fleet { ann, p, q, .. } = fleet_on_january_7()
+    bad = [
+      `{}`,
+      `{"weeks":52}`,
+      `{"pivot":"1980-01-05"}`,
+      `{"pivot":"2026-06-01","weeks":0}`,
+      `{"pivot":"2026-06-01","weeks":1025}`,
+      `{"pivot":"2026-06-01","weeks":1.5}`,
+      `{"pivot":"2027-01-08","weeks":0}`,
+    ]
+    for body in bad {
+      expect refusal(ann.post("/near-end/move", body)) == (400, "bad_request")
+    }
+
+    misspelled = ann.post("/near-end/move", `{"pivot":"2026-06-01","week":1}`)
+    expect refusal(misspelled) == (400, "unknown_name")  // As on every route.
+    for operator in [ann, sign_up("bo")] {
+      refused = move_near_end(operator, "2027-01-08")
+      expect refusal(refused) == (400, "future_pivot")
+      expect refused.text_at("message").contains("2027-01-07")
+    }
+
+    for caller in [device(ann, p), anonymous()] {
+      expect move_near_end(caller, "2026-06-01").status() == 401
+    }
+
+    expect pivots(ann) == first_pivots
+    expect moved(move_near_end(ann, "2027-01-07")) == [p, q]
+  })
+}
+
+test "a move reaches only the caller's fleet" {
+  with_server(() => {
+    ann = fleet_on_january_7().ann
+    bo = sign_up("bo")
+    t = register(bo, "2007-01-01").text_at("id")
+    expect moved(move_near_end(bo, "2026-06-01")) == [t]
+    expect pivots(bo) == ["2026-06-01"] and pivots(ann) == first_pivots
+  })
+}
+
+test "a move follows the list when the clock is set back across the start of a week" {
+  with_server(() => {
+    set_clock("2027-01-10", "00:00:00")
+    ann = sign_up("ann")
+    id = register(ann, "2008-05-25").text_at("id")
+    expect listed(ann) == [id]
+    set_clock("2027-01-09", "23:59:40")
+    expect listed(ann) == [] and moved(move_near_end(ann, "2026-06-01")) == []
+    set_clock("2027-01-10", "00:00:00")
+    expect moved(move_near_end(ann, "2026-06-01")) == [id]
+  })
+}
+
+test "a retry gets the first reply, and moves nothing more" {
+  first_pivot = each("2007-01-01", "2026-01-01")  // With the second, nothing is listed at first.
+  with_server(() => {
+    set_clock("2027-01-07")
+    ann = sign_up("ann")
+    _ = register(ann, first_pivot)
+    (once, expected) = (ann.with_header("idempotency-key", "move"), listed(ann))
+    first = move_near_end(once, "2026-06-01")
+    expect moved(first) == expected
+
+    _ = register(ann, "2007-01-01")
+    retry = move_near_end(once, "2026-06-01")
+    expect retry.status() == 200 and retry.body == first.body
+    expect pivots(ann)[1] == "2007-01-01"
+  })
+}
