@@ -2,6 +2,7 @@
 // the end of the window that a receiver has now, so moving its pivot far enough takes it off the
 // list.
 import json { Json }
+import logging
 import time { Date }
 import server/http { Request, Response, SignedIn }
 import server/private_rows { Private }
@@ -197,11 +198,20 @@ data MoveResponse is Json { moved: List<Text> }
 // The list is read in the change that moves it, so it can't be out of date, and a crash keeps all
 // of the moves or none.
 fn move_listed(caller: SignedIn<Text>, request: Request, move: Move) -> Response {
-  database.write(request, caller, (state, tx) => {
+  response = database.write(request, caller, (state, tx) => {
     // This is the list's own clock. `tx.now` is ahead of it just after it has been set back.
     today = time.date(Clock.now())
     listed = listed_ids(state, access.writer_for(tx), today, move.weeks)
     moved = receivers.advance_pivots(edit state, tx, listed, move.pivot)
     http.json_of(200, MoveResponse { moved })
-  })
+  }) catch e {
+    if e.code == "future_pivot" { logging.warn("pivot refused", [("pivot", "{move.pivot}")]) }
+    fail e
+  }
+
+  // A repeat doesn't run the change, so only the reply says which receivers it moved.
+  body = response.bytes()?.utf8() else panic("the reply is JSON")
+  reply = json.try_decode<MoveResponse>(body) else panic("the reply is a MoveResponse")
+  for id in reply.moved { receivers.log_move(id, move.pivot, response.is_repeat) }
+  response
 }

@@ -1,8 +1,8 @@
 // These tests run the real server, and move all the receivers that are near the end.
-import server/scenarios { TestClient, anonymous, kill, power_loss, start }
+import server/scenarios { Checkpoint, TestClient, anonymous, checkpoint, kill, power_loss, start }
 import ./clients {
-  add_rover, correct, device, log_in, move_near_end, moved, post_reading, refusal, register,
-  set_clock, sign_up, terms,
+  add_rover, correct, device, log_in, move_near_end, move_pivot, moved, post_reading, refusal,
+  register, set_clock, sign_up, terms,
 }
 import ./main as registry
 
@@ -188,5 +188,35 @@ test "a retry gets the first reply, and moves nothing more" {
     retry = move_near_end(once, "2026-06-01")
     expect retry.status() == 200 and retry.body == first.body
     expect pivots(ann)[1] == "2007-01-01"
+  })
+}
+
+fn pivot_lines(since: Checkpoint) -> List<Text> {
+  since.log_lines().filter(line => line.contains(": pivot "))
+}
+
+test "each move is logged as a single one is, and a repeat is marked" {
+  with_server(() => {
+    Fleet { ann, p, q, r, .. } = fleet_on_january_7()
+    (once, since) = (ann.with_header("idempotency-key", "move"), checkpoint())
+    for _ in 0..2 { _ = move_near_end(once, "2026-06-01") }
+    _ = move_near_end(ann, "2026-06-01")
+    _ = move_pivot(ann, r, "2026-06-01")
+    expect pivot_lines(since)
+      == [(p, ""), (q, ""), (p, " repeat=true"), (q, " repeat=true"), (r, "")].map(
+        ((id, mark)) => "info: pivot set receiver=\"{id}\" pivot=\"2026-06-01\"{mark}"
+      )
+  })
+}
+
+test "a refused pivot is logged as a single one is, even if nothing moves" {
+  with_server(() => {
+    Fleet { ann, q, .. } = fleet_on_january_7()
+    since = checkpoint()
+    _ = move_near_end(ann, "2007-01-01")  // P has that already, and Q has a later one.
+    _ = move_pivot(ann, q, "2007-01-01")
+    _ = move_near_end(ann, "2027-01-08")
+    too_early = "warn: pivot refused receiver=\"{q}\" pivot=\"2007-01-01\""
+    expect pivot_lines(since) == [too_early, too_early, `warn: pivot refused pivot="2027-01-08"`]
   })
 }

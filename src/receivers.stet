@@ -108,7 +108,6 @@ fn move_pivot(caller: SignedIn<Text>, request: Request, id: Str, new: NewPivot) 
   claim if succeeds { is_reply_of_write(result) } else { write_failed() }
   claim if succeeds { logging.info called }
 
-  var fields: List<(LogLine, LogLine)> = [("receiver", "{id}"), ("pivot", "{new.pivot}")]
   response = database.write(request, caller, (state, tx) => {
     // Its operator can set the pivot that it has, or any later one up to today. That's stored as it
     // was sent, and nothing else about any receiver changes.
@@ -124,14 +123,23 @@ fn move_pivot(caller: SignedIn<Text>, request: Request, id: Str, new: NewPivot) 
     receiver = set_pivot(edit state, tx, id, new.pivot)
     http.json_of(200, response_for(id, receiver))
   }) catch e {
-    if e.code is "earlier_pivot" | "future_pivot" { logging.warn("pivot refused", fields) }
+    if e.code is "earlier_pivot" | "future_pivot" { log_refusal(id, new.pivot) }
     fail e
   }
 
-  // A repeat is logged too, since the first request may have been cut off just after it saved.
-  if response.is_repeat { fields.push(("repeat", "true")) }
-  logging.info("pivot set", fields)
+  log_move(id, new.pivot, response.is_repeat)
   response
+}
+
+// A repeat is logged too, since the first request may have been cut off just after it saved.
+pub fn log_move(id: Str, pivot: Pivot, is_repeat: Bool) {
+  var fields: List<(LogLine, LogLine)> = [("receiver", "{id}"), ("pivot", "{pivot}")]
+  if is_repeat { fields.push(("repeat", "true")) }
+  logging.info("pivot set", fields)
+}
+
+fn log_refusal(id: Str, pivot: Pivot) {
+  logging.warn("pivot refused", [("receiver", "{id}"), ("pivot", "{pivot}")])
 }
 
 // Returns the receiver as it's now stored.
@@ -167,9 +175,12 @@ pub fn advance_pivots(edit state: State, tx: Tx, ids: [Text], pivot: Pivot) -> L
 
   var moved = List<Text>()
   for id in ids {
-    if access.receiver(state, access.writer_for(tx), id).pivot < pivot {
+    current = access.receiver(state, access.writer_for(tx), id).pivot
+    if current < pivot {
       _ = set_pivot(edit state, tx, id, pivot)
       moved.push(id)
+    } else if current > pivot {
+      log_refusal(id, pivot)  // That's so whether or not the change is saved.
     }
   }
 
