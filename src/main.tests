@@ -7,8 +7,8 @@ import server/scenarios {
 }
 import server/two_worlds
 import ./clients {
-  add_rover, correct, device, log_in, move_pivot, post_reading, preview_correction, refusal,
-  register, set_clock, sign_up, terms,
+  add_rover, correct, device, log_in, move_near_end, move_pivot, post_reading, preview_correction,
+  refusal, register, set_clock, sign_up, terms,
 }
 
 with scenarios
@@ -609,6 +609,7 @@ fn all_readings_to(pivot: Str) -> Text { terms("2000-01-01T00:00:00Z", pivot) }
 fn set_up_customer(name: Str) -> Customer {
   (operator, spare) = (sign_up(name), log_in(name))
   id = register(operator, "2010-06-15", "{name}'s rover").text_at("id")
+  _ = move_near_end(operator, "2010-07-01", 1024)
   _ = move_pivot(operator, id, "2011-01-01")
   rover = device(operator, id)
   _ = post_reading(rover, 590)  // That's near the end of its window.
@@ -634,7 +635,7 @@ test "each route keeps operators apart" {
 // out.
 test "nobody else can tell what's in Ann's fleet" {
   set_time_limit(5m)
-  secret = each("receiver", "old receiver", "reading", "correction", "pivot")
+  secret = each("receiver", "old receiver", "reading", "correction", "pivot", "all pivots")
   two_worlds.run(with_server, worlds => {
     (ann, bo) = (sign_up("ann"), sign_up("bo"))
     (id, rover) = add_rover(ann, "2019-04-07")
@@ -646,7 +647,8 @@ test "nobody else can tell what's in Ann's fleet" {
       "old receiver" => register(ann, "2000-01-01", "secret rover")
       "reading" => post_reading(rover, 1023)
       "correction" => correct(ann, id, all_readings_to("2010-01-01"))
-      else => move_pivot(ann, id, "2027-01-01")
+      "pivot" => move_pivot(ann, id, "2027-01-01")
+      else => move_near_end(ann, "2027-01-01", 1024)
     })
 
     for outsider in [bo, bo_rover, anonymous()] {
@@ -654,6 +656,8 @@ test "nobody else can tell what's in Ann's fleet" {
         _ = preview_correction(outsider, target, all_readings_to("2019-04-07"))
         _ = correct(outsider, target, all_readings_to("2019-04-07"))
       }
+
+      _ = move_near_end(outsider, "2019-04-08", 1024)
     }
 
     worlds.also_get(["/receivers?limit=1", "/near-end?limit=1&weeks=1024"])

@@ -1,4 +1,5 @@
 // These tests run the real server, and move all the receivers that are near the end.
+import tasks
 import server/scenarios { Checkpoint, TestClient, anonymous, checkpoint, kill, power_loss, start }
 import ./clients {
   add_rover, correct, device, log_in, move_near_end, move_pivot, moved, post_reading, refusal,
@@ -218,5 +219,64 @@ test "a refused pivot is logged as a single one is, even if nothing moves" {
     _ = move_near_end(ann, "2027-01-08")
     too_early = "warn: pivot refused receiver=\"{q}\" pivot=\"2007-01-01\""
     expect pivot_lines(since) == [too_early, too_early, `warn: pivot refused pivot="2027-01-08"`]
+  })
+}
+
+// This runs many times, with a crash, a power loss, a full disk or a failed sync at each write.
+test "whatever fails, a move is all or nothing, and its retry names and logs what moved" {
+  set_time_limit(120s)
+  with_server(() => {
+    Fleet { ann, p, q, r, .. } = fleet_on_january_7()
+    (once, since) = (ann.with_header("idempotency-key", "move"), checkpoint())
+    reply = simulate(() => move_near_end(once, "2026-06-01", 136))
+
+    // The server is running again now. A call that was cut off has no status.
+    all_moved: List<Text> = ["2026-06-01", "2026-06-01", "2026-06-01", "2026-01-01"]
+    found = pivots(ann)
+    expect found == all_moved or (found == first_pivots and reply.end is not :status(200))
+    if reply.end is :status(200) { expect moved(reply) == [p, q, r] }
+    if found == first_pivots { expect not since.was_logged("pivot set") }
+
+    expect moved(move_near_end(once, "2026-06-01", 136)) == [p, q, r] and pivots(ann) == all_moved
+    for id in [p, q, r] {
+      expect since.was_logged("pivot set receiver=\"{id}\" pivot=\"2026-06-01\"")
+    }
+  })
+}
+
+test "when moves and a list race, one request moves them all, and the list sees all or none" {
+  set_time_limit(120s)
+  with_server(() => {
+    Fleet { ann, p, q, .. } = fleet_on_january_7()
+    sent = ["2026-06-01", "2026-07-01"]
+    (replies, seen) = simulate(only: [], () => {
+      tasks.all(() => tasks.map_index(2, i => move_near_end(ann, sent[i])), () => pivots(ann))
+    })
+
+    winner = if moved(replies[0]).is_empty() { 1 } else { 0 }
+    expect moved(replies[winner]) == [p, q] and moved(replies[1 - winner]) == []
+    expect pivots(ann) == [sent[winner], sent[winner], "2010-01-01", "2026-01-01"]
+    expect seen == first_pivots or seen == pivots(ann)
+  })
+}
+
+test "a move goes by the list as it is then, while a single move and a reading change that" {
+  set_time_limit(120s)
+  with_server(() => {
+    Fleet { ann, p, q, r, .. } = fleet_on_january_7()
+    rover = device(ann, r)
+    replies = simulate(only: [], () => tasks.map_index(3, i => match i {
+      0 => move_near_end(ann, "2026-06-01")
+      1 => move_pivot(ann, q, "2020-01-01")  // If this comes first, it takes Q off the list.
+      else => post_reading(rover, 539)       // If this does, it puts R on.
+    }))
+
+    expect replies[1].status() is 200 | 409
+    has_q = replies[1].status() == 409
+    has_r = not listed(ann).has(r)
+    expect replies[2].text_at("pivot") == "2010-01-01"
+    expect moved(replies[0]) == [p, q, r].filter(id => (id != q or has_q) and (id != r or has_r))
+    expect pivots(ann)[1] == if has_q { "2026-06-01" } else { "2020-01-01" }
+    expect pivots(ann)[2] == if has_r { "2026-06-01" } else { "2010-01-01" }
   })
 }
