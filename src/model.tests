@@ -5,8 +5,8 @@ import json
 import time { Date }
 import server/scenarios { TestClient, kill, power_loss, start }
 import ./clients {
-  add_rover, correct, log_in, move_pivot, post_reading, preview_correction, refusal, set_clock,
-  sign_up, terms,
+  add_rover, correct, log_in, move_near_end, move_pivot, moved, post_reading, preview_correction,
+  refusal, set_clock, sign_up, terms,
 }
 import ./main as registry
 
@@ -55,6 +55,14 @@ table Move   | days: Int {
   a_window   | 7_168
 }
 
+// The `weeks` of a request to move all that are near the end.
+table Reach | weeks: Int? {
+  usual     | none
+  narrowest | 1
+  one_more  | 53
+  widest    | 1024
+}
+
 // A correction's pivot, as days after its receiver's.
 table Shift     | days: Int {
   a_day_later   | 1
@@ -74,6 +82,7 @@ type Action =
   | post_at(Unit, Place, Second)
   | post(Unit, Count, Second)
   | move(Unit, Move)
+  | move_listed(Unit, Move, Reach)  // That's the unit's whole fleet, to a pivot near the unit's.
   | correct(Unit, Edge, Edge, Shift)
   | set_clock(Unit, Today)
   | restart(Stop)
@@ -270,6 +279,10 @@ fn flagged_in(item: json.Doc) -> Flagged {
   }
 }
 
+fn Rover.is_listed(self, today: Int, margin: Int) -> Bool {
+  not @near_end(margin).is_empty() or @last_week() - today / 7 < margin
+}
+
 // Compares both lists with a scan of the fleet's readings. A margin of none is left to the server.
 fn check_near_end(operator: TestClient, fleet: [Rover], today: Int, margin: Int?, limit: Int) {
   query = if margin is some(weeks) { "weeks={weeks}" } else { "" }
@@ -279,7 +292,7 @@ fn check_near_end(operator: TestClient, fleet: [Rover], today: Int, margin: Int?
     listed = read_list(operator, "/receivers/{rover.id}/near-end?{query}", "readings", limit)
     expect listed.map(near_in) == near
     weeks_left_today = rover.last_week() - today / 7
-    if not near.is_empty() or weeks_left_today < (margin else 52) {
+    if rover.is_listed(today, margin else 52) {
       flagged.push(Flagged { id: rover.id, weeks_left_today, nearest: near.first() })
     }
   }
@@ -347,6 +360,25 @@ fn play(actions: [Action], limit: Int) {
           } else {
             expect reply.status() == 200
             rover.pivot_day = day
+          }
+        }
+        :move_listed(unit, move, reach) => {
+          day = rovers[Int(unit)].pivot_day + move.days
+          reply = move_near_end(operators[unit.operator], day_text(day), reach.weeks)
+          if day > today {
+            expect refusal(reply) == (400, "future_pivot")
+          } else {
+            var changed = List<Text>()
+            for edit rover in rovers {
+              is_listed =
+                rover.operator == unit.operator and rover.is_listed(today, reach.weeks else 52)
+              if is_listed and rover.pivot_day < day {
+                rover.pivot_day = day
+                changed.push(rover.id)
+              }
+            }
+
+            expect moved(reply) == changed
           }
         }
         :correct(unit, first, last, shift) => {
@@ -486,4 +518,29 @@ test "the lists agree with a plain scan as one receiver is corrected again and a
   }
 
   play(actions, 3)
+}
+
+// Drawn runs seldom move a fleet that's partly listed. Here corrections take a receiver off the
+// list and put it back, and a listed one has a later pivot than is sent.
+test "the lists agree with a plain scan as the listed receivers are moved together" {
+  set_time_limit(2m)
+  play(
+    [
+      :post_at(:bo_1, :last_week, :first),
+      :post_at(:ann_1, :last_week, :first),
+      :post_at(:ann_2, :just_far, :last),
+      :post_at(:ann_3, :just_near, :first),
+      :correct(:ann_1, :open, :open, :a_year_back),
+      :move_listed(:ann_2, :a_week, :narrowest),
+      :move_listed(:ann_3, :a_week, :one_more),
+      :correct(:ann_1, :open, :open, :same),
+      :move_listed(:ann_1, :a_year, :usual),
+      :move_listed(:ann_1, :a_window, :widest),
+      :restart(:power_cut),
+      :set_clock(:ann_2, :just_run_out),
+      :move_listed(:ann_2, :a_year, :narrowest),
+      :move_listed(:ann_1, :stay, :widest),
+    ],
+    2,
+  )
 }
