@@ -12,7 +12,9 @@ import ./access
 import ./paging { PageSize }
 import ./readings { ReadingResponse }
 import ./receivers { ReceiverResponse }
-import ./state { database, Reading, ReadingIndexes, Receiver, State }
+import ./state {
+  database, Reading, ReadingIndexes, Receiver, State, is_reply_of_write, write_failed,
+}
 import ./weeks { Margin, Pivot }
 
 pub fn add_routes(edit router: http.Router<Text>) {
@@ -183,6 +185,10 @@ fn list_receivers(
 
 // Returns the ids on all pages of the fleet's list, in its order.
 fn listed_ids(state: State, viewer: access.Viewer, today: Date, margin: Margin) -> List<Text> {
+  claim if succeeds {
+    every id in result { state.receiver_of(viewer.operator(), id) is not none }
+  }
+
   var ids = List<Text>()
   for (id, stored) in state.receivers.all_with_key(it => it.operator, viewer.operator()).to_list() {
     receiver = viewer.read(stored) else panic("a fleet has only its operator's receivers")
@@ -198,7 +204,26 @@ data MoveResponse is Json { moved: List<Text> }
 // The list is read in the change that moves it, so it can't be out of date, and a crash keeps all
 // of the moves or none.
 fn move_listed(caller: SignedIn<Text>, request: Request, move: Move) -> Response {
+  claim if succeeds { is_reply_of_write(result) } else { write_failed() }
+
   response = database.write(request, caller, (state, tx) => {
+    claim identical(state.readings, (old state).readings)
+    claim identical(state.corrections, (old state).corrections)
+    claim if succeeds { receivers.has_begun(move.pivot, tx.now) }
+
+    // The reply names just the receivers that changed, and those are all of the listed ones that
+    // could go forward.
+    claim if succeeds {
+      last listed_ids returned on_list
+        and last receivers.advance_pivots returned named
+        and identical(result, http.json_of(200, MoveResponse { moved: named }))
+        and receivers.moves_only(old state, state, tx.user_id, named, move.pivot)
+        and every id: Text {
+          named.has(id)
+            == (on_list.has(id) and receivers.is_behind(old state, tx.user_id, id, move.pivot))
+        }
+    }
+
     // This is the list's own clock. `tx.now` is ahead of it just after it has been set back.
     today = time.date(Clock.now())
     listed = listed_ids(state, access.writer_for(tx), today, move.weeks)

@@ -40,7 +40,7 @@ pub fn future_pivot(now: Moment) -> error.Error {
   error.bad_request("A pivot can't be after today, which is {shown} in UTC.", code: "future_pivot")
 }
 
-spec fn has_begun(day: Date, now: Moment) -> Bool { day.day_number() * 86_400_000 <= now.ms() }
+pub spec fn has_begun(day: Date, now: Moment) -> Bool { day.day_number() * 86_400_000 <= now.ms() }
 
 data NewReceiver is Json { name: Name, pivot: Pivot }
 
@@ -168,13 +168,46 @@ fn set_pivot(edit state: State, tx: Tx, id: Text, pivot: Pivot) -> Receiver {
   receiver
 }
 
+// Whether this is the operator's receiver, and its pivot is before `pivot`.
+pub spec fn is_behind(state: State, operator: Str, id: Text, pivot: Pivot) -> Bool {
+  state.receiver_of(operator, id) is some(own) and own.pivot.day_number() < pivot.day_number()
+}
+
+// Whether just the receivers in `moved` have changed, and those only by going forward to `pivot`.
+pub spec fn moves_only(was: State, now: State, operator: Str, moved: [Text], pivot: Pivot) -> Bool {
+  every id: Text {
+    if moved.has(id) {
+      is_behind(was, operator, id, pivot)
+        and was.receiver_of(operator, id) is some(own)
+        and now.receiver_of(operator, id) == Receiver { ..own, pivot }
+    } else {
+      identical(now.receivers.row(id), was.receivers.row(id))
+    }
+  }
+}
+
 // Gives `pivot` to each of these receivers that has an earlier one, and returns their ids. A pivot
 // only moves forward, so the others keep theirs.
 pub fn advance_pivots(edit state: State, tx: Tx, ids: [Text], pivot: Pivot) -> List<Text> {
+  proved require every id in ids { state.receiver_of(tx.user_id, id) is not none }
+  claim succeeds == has_begun(pivot, tx.now)
+  claim if succeeds { moves_only(old state, state, tx.user_id, result, pivot) }
+  claim if succeeds {
+    every id: Text {
+      result.has(id) == (ids.has(id) and is_behind(old state, tx.user_id, id, pivot))
+    }
+  }
+
   if pivot.start_of_day() > tx.now { fail future_pivot(tx.now) }
 
   var moved = List<Text>()
-  for id in ids {
+  for done, id in ids {
+    invariant moves_only(old state, state, tx.user_id, moved, pivot)
+    invariant every other: Text {
+      moved.has(other)
+        == (ids[..done].has(other) and is_behind(old state, tx.user_id, other, pivot))
+    }
+
     current = access.receiver(state, access.writer_for(tx), id).pivot
     if current < pivot {
       _ = set_pivot(edit state, tx, id, pivot)
