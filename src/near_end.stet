@@ -183,14 +183,30 @@ fn list_receivers(
   })
 }
 
+spec fn ends_soon(own: Receiver?, today: Date, margin: Margin) -> Bool {
+  own is some(receiver) and weeks.week_of(receiver.pivot) + 1023 - weeks.week_of(today) < margin
+}
+
 // Returns the ids on all pages of the fleet's list, in its order.
 fn listed_ids(state: State, viewer: access.Viewer, today: Date, margin: Margin) -> List<Text> {
   claim if succeeds {
     every id in result { state.receiver_of(viewer.operator(), id) is not none }
   }
 
+  // The harm to rule out is that a receiver is left to run out.
+  claim if succeeds {
+    every id: Text {
+      if ends_soon(state.receiver_of(viewer.operator(), id), today, margin) { result.has(id) }
+    }
+  }
+
+  fleet = state.receivers.all_with_key(it => it.operator, viewer.operator()).to_list()
   var ids = List<Text>()
-  for (id, stored) in state.receivers.all_with_key(it => it.operator, viewer.operator()).to_list() {
+  for done, (id, stored) in fleet {
+    invariant every i in 0..done {
+      if ends_soon(viewer.read(fleet[i].1), today, margin) { ids.has(fleet[i].0) }
+    }
+
     receiver = viewer.read(stored) else panic("a fleet has only its operator's receivers")
     if find_entry(state, viewer, id, receiver, today, margin) is not none { ids.push(id) }
   }
