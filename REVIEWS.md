@@ -26,3 +26,34 @@ These all follow the spec, README.md or the server library's rules, but could hu
 6. **Should README.md say how to take a backup?** After a kill, a journal that was cut in half, as by an unfinished copy, opened with 310 of 600 readings and an earlier pivot. The log only said that 259 bytes were removed. That's how the store recovers from a torn write. After a clean stop, it refuses to open a journal that's cut short.
 
 NOTES.md's open question still stands too. A move to a pivot that's earlier than every listed receiver's gets 200 with `moved` empty, just as if nothing were listed.
+
+## 2027-01-07, at 79047bc
+
+**One minor bug, in the log.** No wrong date was found, and no acknowledged reading was lost. This review looked where the one above didn't.
+
+### Bug: a reading that's refused for a full disk isn't logged with its receiver's id
+- **Input:** register a receiver with pivot 2008-01-01, issue its key and post 3,000 readings. Stop the store's files from growing, with `prlimit --pid PID --fsize=100000:unlimited`, and keep the log below that size. Then post `{"week": 404, "seconds": 5000}` with that key. In a scene, `set_disk_fault(:full)` before any post does the same.
+- **Right answer:** 507, and a line in the log with the receiver's id. SPEC.md and README.md say that refused readings are logged with it, and README.md counts a full disk as a refusal. NOTES.md excuses only a reading whose receiver isn't known yet, or whose body is over 64 KiB.
+- **What it did:** three such posts each got 507 `full`, and none was stored. The log had `507 it can't be saved now (POST /readings)` and `caller sum:be15f1ce4bea27c5`, but no receiver's id, so it doesn't say whose readings are missing. A post of week 1024 just afterwards was logged with the id.
+
+### What was tried
+On the built server, with the clock at 2027-01-07:
+- A receiver's full 20,000,000 readings, by slow/full_receiver.stet, which passed. On that data, a start took under a second, and a page of readings or of either near-end list under 0.1 s. The near-end lists stayed that fast after 2,500,000 readings were corrected off them.
+- 40 corrections of about 27,000 readings at once, while another receiver posted. Four ran out of time, got 503 and weren't recorded. Every post was stored, and none that waited took over a second.
+- 12 kills and 4 SIGTERMs during or just after a correction of 50,000 readings. Each left all of it or none, and its retry left just one.
+- 10,000 receivers posting at the same moment, 10,000 refused readings, and a hang-up during a move in which half the fleet keeps a later pivot.
+- Repeated fields, exponents, tiny fractions, other content types, a log line forged in a field's name, odd reasons, and a correction's times in the years 0 and 9999 or on a leap second.
+- Odd idempotency keys, one key on two receivers or two routes, and a move's retry from a new session.
+- A move of 10,000 and its retry with less and less memory. It worked down to 40 MB, and at 32 MB got 507 and moved none. 409 `already_done` still never came up.
+
+In scenes, on a simulated disk and clock:
+- A full disk for readings, both kinds of move and a correction, then a restart while it's full, and retries once it has room.
+- The clock set to 1970 and to 2046, and put right, with restarts between.
+
+### For the owner to decide
+These follow README.md, NOTES.md or the server library's rules, but could hurt a user.
+
+1. **Should a whole fleet be able to post at the same moment?** Timing gear may well report on the same second. When 10,000 receivers each posted within 0.1 s, over 7,000 got 503 with `retry-after: 1`, in each of three tries. When they hung up without waiting for the reply, 306 to 422 readings were never stored, and the log names none of their receivers. With 5,000 receivers, all were stored either way. That's how the server library holds off callers, but README.md doesn't say that a receiver has to read the reply and retry.
+2. **Should an operator be able to change their password, or end their other sessions?** No route does either, and after `POST /logout` another session still works, for up to 30 days. Whoever learns a password can move the fleet's pivots for good, and whoever forgets one loses the fleet.
+3. **Should README.md warn about a wrong clock on the server?** A receiver with pivot 2007-01-01 posted week 404 three times, once while the clock said 1970. After a move, a correction from 2026-08-01 covered just the other two. The third stayed at 2007-05-20, and `GET /near-end` was empty. And after the clock had jumped to 2046 and been put right, the retry of a reading from two hours before was stored again.
+4. **Should a page say that a correction has changed the list?** A receiver had weeks 400 to 403 dated in 2007, and 398 and 399 in 2026. Its near-end list was read with `limit=1`, and the four were corrected before the second page. The pages then showed only 399 and 398, and missed the four nearest the end. NOTES.md allows that.
