@@ -3,6 +3,7 @@
 import exec
 import json { Json }
 import net
+import random
 import settings
 import tasks
 import web
@@ -12,6 +13,7 @@ data Registered is Json { id: Text }
 data Issued is Json { key: Text }
 data Reading is Json { date: Text, seconds: Int }
 data Readings is Json { readings: List<Reading> }
+data Moved is Json { moved: List<Text> }
 data Receiver { id: Text, key: Text }
 
 const largest_fleet = 10_000
@@ -100,8 +102,20 @@ fn main() {
   post_together(fleet, 0, _ => false)
   check_stored(operator, fleet, [0, 0])
 
+  // Any of them may hang up, and their posts pile up further if a long change is ahead of them.
+  var rng = random.new(1)
+  waits = List.filled_by(fleet.size, _ => rng.below(2) == 0)
+  _ = tasks.all(
+    () => operator.post_json<Moved>("/near-end/move", `{"pivot":"2026-01-01","weeks":1024}`),
+    () => {
+      _ = tasks.sleep(10ms)
+      post_together(fleet, 1, place => waits[place])
+    },
+  )
+
+  check_stored(operator, fleet, [1, 0, 0])
   _ = exec.stop(server, :term, 10s)
   server = start()
-  check_stored(operator, fleet, [0, 0])
+  check_stored(operator, fleet, [1, 0, 0])
   _ = exec.stop(server, :term, 10s)
 }
