@@ -16,6 +16,7 @@
 10. No correction is ever edited or removed.
 11. `POST /near-end/move` is all or nothing, even in a crash, and `moved` names just the receivers whose pivots it changed.
 12. It never changes a receiver that isn't on the caller's own `GET /near-end` at that moment, or any stored reading's date.
+13. Within the limit on a burst that README.md gives, every good reading that's sent whole to a server with room for it is stored once, whether or not its receiver waits.
 
 ## Other rules
 - "Today" is the UTC date on the server's clock when a request is handled, and "this week" is the week, from Sunday, that holds it. If the clock is set back by up to a minute, a pivot is still judged by the later time, except in a preview.

@@ -52,7 +52,14 @@ fn main() {
   system.private_file_modes()  // so that this machine's other users can't read what it saves
   host = settings.host("HOST") else "127.0.0.1"
   port = settings.port("PORT") else 8080
-  http_config = http.Config { max_body: 65_536, logged_params: ["id"] }
+
+  // A whole fleet may post at once, and few requests can queue if open files are short, so let them
+  // all run. Setting `max_queued` would be worse, since the library then caps it below a fleet.
+  http_config = http.Config {
+    max_body: 65_536,
+    max_running: state.max_receivers,
+    logged_params: ["id"],
+  }
 
   // Check the settings first, since opening the data may upgrade it, and that can't be undone.
   http_config.validate(host)

@@ -137,7 +137,7 @@ pub fn is_by_key_of(tx: Tx, receiver_id: Str) -> Bool {
   keys.map(key => (key.revoked, "key:{key.id}")).has((false, tx.user_id))
 }
 
-const max_receivers = 10_000
+pub const max_receivers = 10_000
 const max_readings = 20_000_000  // That's about two a minute, for a whole window.
 
 pub const fleet_is_full: Literal = "You have too many receivers."

@@ -1,11 +1,13 @@
 // Has a whole fleet post to the built server at the same moment. PROGRAM is the server's path, and
-// PORT and URL are where it listens.
+// PORT and URL are where it listens. The server gets what README.md asks for. On a machine that
+// allows fewer open files, the fleet is as large as README.md then promises, unless FLEET is set.
 import exec
 import json { Json }
 import net
 import random
 import settings
 import tasks
+import unix
 import web
 
 data Joined is Json { token: Text }
@@ -17,15 +19,19 @@ data Moved is Json { moved: List<Text> }
 data Receiver { id: Text, key: Text }
 
 const largest_fleet = 10_000
-const open_files = 20_000
 const clients = 50
+
+fn open_files() -> Int {
+  :ok(_, allowed) = Process.resource_limit(:files) else panic("the limit can't be read")
+  min(allowed, 24_000)
+}
 
 // Starts the server, and waits until it says that it's ready.
 fn start() -> exec.Child {
   program = settings.program("PROGRAM") else panic("PROGRAM isn't set")
   options = exec.Start {
     output: :pipe,
-    limits: [exec.ResourceLimit { resource: :files, soft: open_files, hard: open_files }],
+    limits: [exec.ResourceLimit { resource: :files, soft: open_files(), hard: open_files() }],
     settings: [exec.EnvVar { name: "STET_MEMORY", value: "3G" }],
     overrides: exec.any_environment(),
   }
@@ -96,7 +102,8 @@ fn check_stored(operator: web.Client, fleet: [Receiver], sent: [Int]) {
 fn main() {
   var server = start()
   operator = sign_up()
-  fleet = add_fleet(operator, largest_fleet)
+  size = settings.int("FLEET", min: 1) else min(largest_fleet, open_files() * 45 / 100)
+  fleet = add_fleet(operator, size)
   post_together(fleet, 0, _ => true)
   check_stored(operator, fleet, [0])
   post_together(fleet, 0, _ => false)
