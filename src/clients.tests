@@ -56,6 +56,12 @@ pub fn add_rover(operator: TestClient, pivot: Str, name: Str = "rover") -> (Text
 
 pub fn refusal(reply: Reply) -> (Int, Text) { (reply.status(), reply.text_at("error")) }
 
+pub fn refuses_query(reply: Reply) -> Bool {
+  reply.status() == 400
+    and reply.text_at("error") == "bad_request"
+    and reply.text_at("message").contains("in the body")
+}
+
 // Returns the body of a correction or a preview.
 pub fn terms(from: Str, pivot: Str, before: Str? = none, reason: Str = "It ran out.") -> Text {
   var body = json.object().put("received_from", from).put("pivot", pivot).put("reason", reason)

@@ -2,8 +2,8 @@
 import tasks
 import server/scenarios { TestClient, anonymous, checkpoint, kill, power_loss, start }
 import ./clients {
-  add_rover, correct, log_in, move_pivot, post_reading, preview_correction, refusal, set_clock,
-  sign_up, terms,
+  add_rover, correct, log_in, move_pivot, post_reading, preview_correction, refusal, refuses_query,
+  set_clock, sign_up, terms,
 }
 import ./main as registry
 
@@ -159,6 +159,29 @@ fn datings(operator: TestClient, id: Str, view: Str = "corrected") -> List<(Text
     is_corrected = page.json_at("readings.{i}.correction") != "null"
     by: Text = if is_corrected { page.text_at("readings.{i}.correction") } else { "" }
     (page.text_at("readings.{i}.date"), page.text_at("readings.{i}.pivot"), by)
+  })
+}
+
+test "a correction or a preview with a query parameter is refused, as for a bad field" {
+  with_server(() => {
+    set_clock("2027-01-07")
+    (ann, bo) = (sign_up("ann"), sign_up("bo"))
+    (id, rover) = add_rover(ann, "2007-01-01")
+    expect post_reading(rover, 404).text_at("date") == "2007-05-20"
+    _ = move_pivot(ann, id, "2026-01-01")
+    earlier = all_lists(ann, id)
+    body = terms("2026-08-01T00:00:00Z", "2026-01-01")
+    for route in ["corrections", "corrections/preview"] {
+      for query in ["preview=true", "received_before=2026-09-01T00:00:00Z"] {
+        target = "/receivers/{id}/{route}?{query}"
+        expect refuses_query(ann.post(target, body)) and refuses_query(bo.post(target, body))
+        expect rover.post(target, body).status() == 401
+      }
+    }
+
+    expect all_lists(ann, id) == earlier
+    expect correct(ann, id, body).status() == 201
+    expect ann.get("/receivers/{id}/readings").text_at("readings.0.date") == "2027-01-03"
   })
 }
 

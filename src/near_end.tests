@@ -3,7 +3,7 @@ import tasks
 import server/scenarios { Checkpoint, TestClient, anonymous, checkpoint, kill, power_loss, start }
 import ./clients {
   add_rover, correct, device, log_in, move_near_end, move_pivot, moved, post_reading, refusal,
-  register, set_clock, sign_up, terms,
+  refuses_query, register, set_clock, sign_up, terms,
 }
 import ./main as registry
 
@@ -116,6 +116,20 @@ test "a listed receiver that's stored with a future pivot doesn't hold up its fl
     expect refusal(move_near_end(ann, "2027-06-01")) == (400, "future_pivot")
     expect moved(move_near_end(ann, "2027-01-07")) == [run_out]
     expect ann.get("/receivers/{ahead}").text_at("pivot") == "2027-06-01"
+  })
+}
+
+test "a move with a query parameter is refused, even if that agrees with its body" {
+  with_server(() => {
+    Fleet { ann, p, .. } = fleet_on_january_7()
+    for query in ["weeks=1", "weeks=52", "week=1", "limit=1"] {
+      expect refuses_query(ann.post("/near-end/move?{query}", `{"pivot":"2026-06-01"}`))
+    }
+
+    expect refuses_query(ann.post("/near-end/move?weeks=1", `{"pivot":"2027-01-08"}`))
+    expect anonymous().post("/near-end/move?weeks=1", `{"pivot":"2026-06-01"}`).status() == 401
+    expect pivots(ann) == first_pivots
+    expect moved(move_near_end(ann, "2026-06-01", 1)) == [p]
   })
 }
 
