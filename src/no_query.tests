@@ -1,0 +1,55 @@
+// These tests run the real server, and send queries to the routes that take only a body.
+import server/scenarios
+import ./clients { add_rover, post_reading, refuses_query, set_clock, sign_up, terms }
+import ./main as registry
+
+with scenarios
+
+data Parameter { name: Text, value: Text? } where not name.is_empty() or value is not none
+
+fn Parameter.encoded(self) -> Text {
+  name = @name.percent_encode()
+  if @value is some(value) { "{name}={value.percent_encode()}" } else { name }
+}
+
+test "no move or correction with a query changes anything" (
+  first: Parameter,
+  more: List<Parameter>,
+) {
+  query = first.encoded() + more.map(parameter => "&{parameter.encoded()}").join("")
+  scenarios.run(registry.main, () => {
+    ann = sign_up("ann")
+    (id, rover) = add_rover(ann, "2007-01-01")
+    _ = post_reading(rover, 404)
+    correction = terms("2000-01-01T00:00:00Z", "1985-01-01")
+    requests: List<(Text, Text, Int)> = [
+      ("/near-end/move", `{"pivot":"2026-06-01"}`, 200),
+      ("/receivers/{id}/corrections/preview", correction, 200),
+      ("/receivers/{id}/corrections", correction, 201),
+    ]
+    lists = ["/receivers", "/receivers/{id}/readings", "/receivers/{id}/corrections"]
+    for number, (path, body, status) in requests {
+      once = ann.with_header("idempotency-key", "request-{number}")
+      earlier = lists.map(list => ann.get(list).body)
+      expect refuses_query(once.post("{path}?{query}", body))
+      expect lists.map(list => ann.get(list).body) == earlier
+
+      // The refusal doesn't use up the key, and a repeat can't have a query either.
+      expect once.post(path, body).status() == status
+      expect refuses_query(once.post("{path}?{query}", body))
+    }
+  })
+}
+
+test "an empty query has no parameter to refuse, and other routes ignore theirs" {
+  scenarios.run(registry.main, () => {
+    set_clock("2027-01-07")
+    ann = sign_up("ann")
+    (id, rover) = add_rover(ann, "2008-01-01")
+    expect rover.post("/readings?unit=7", `{"week":404,"seconds":0}`).status() == 201
+    expect ann.put("/receivers/{id}/pivot?weeks=1", `{"pivot":"2008-01-02"}`).status() == 200
+    for query in ["", "&"] {
+      expect ann.post("/near-end/move?{query}", `{"pivot":"2026-06-01"}`).status() == 200
+    }
+  })
+}
