@@ -17,6 +17,7 @@
 11. `POST /near-end/move` is all or nothing, even in a crash, and `moved` names just the receivers whose pivots it changed.
 12. It never changes a receiver that isn't on the caller's own `GET /near-end` at that moment, or any stored reading's date.
 13. Within the limit on a burst that README.md gives, every good reading that's sent whole to a server with room for it is stored once, whether or not its receiver waits.
+14. A `POST /near-end/move` or a correction that has a query parameter changes nothing.
 
 ## Other rules
 - "Today" is the UTC date on the server's clock when a request is handled, and "this week" is the week, from Sunday, that holds it. If the clock is set back by up to a minute, a pivot is still judged by the later time, except in a preview.
@@ -28,7 +29,8 @@
 - A stored reading is dated against the pivot of the last correction that covered it, or else the one that it arrived under, so moving a receiver's pivot doesn't change its date.
 - The near-end lists go by that date, and not by the one that `?pivot=original` or `?pivot=current` shows.
 - A correction covers the readings that are already stored and whose `received_at` is in its range. One that's stored later is never covered, even if the clock has been set back.
-- A correction or a preview is refused, in this order, for a bad field (400), a receiver that's missing or another's (404), a pivot after today (400), a pivot after the receiver's own (409), covering no readings or over 50,000 (409), and a receiver that already has 1,000 corrections (409).
+- A correction or a preview is refused, in this order, for a query parameter or a bad field (400), a receiver that's missing or another's (404), a pivot after today (400), a pivot after the receiver's own (409), covering no readings or over 50,000 (409), and a receiver that already has 1,000 corrections (409).
+- A bare `?` at the end of a URL isn't a query parameter.
 - A correction that changes no date is still made, and its readings then name it.
 - A correction's times may be any RFC 3339 times. They're kept to the microsecond, and shown in UTC with their milliseconds.
 - A correction that's repeated under its idempotency key is logged again, with `repeat=true`. A preview or a refused correction needn't be logged.

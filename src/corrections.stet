@@ -8,6 +8,7 @@ import server/http { Created, Reply, Request, Response, SignedIn }
 import server/private_rows { Private }
 import server/verbs { Verbs }
 import ./access
+import ./no_query { NoQuery }
 import ./paging { PageQuery }
 import ./receivers
 import ./state {
@@ -112,7 +113,13 @@ fn plan(state: State, viewer: access.Viewer, id: Text, terms: Terms, now: Moment
   covered
 }
 
-fn preview(caller: SignedIn<Text>, request: Request, id: Str, terms: Terms) -> Effect {
+fn preview(
+  caller: SignedIn<Text>,
+  request: Request,
+  id: Str,
+  _query: NoQuery,
+  terms: Terms,
+) -> Effect {
   now = Clock.now()
   database.read(request, state => {
     effect_on(plan(state, access.viewer_for(caller), id, terms, now), terms.pivot)
@@ -174,7 +181,13 @@ fn redate(
 }
 
 // The record and all of the new dates are saved in one change, so a crash keeps all or none.
-fn make(caller: SignedIn<Text>, request: Request, id: Str, terms: Terms) -> Response {
+fn make(
+  caller: SignedIn<Text>,
+  request: Request,
+  id: Str,
+  _query: NoQuery,
+  terms: Terms,
+) -> Response {
   claim if succeeds { is_reply_of_write(result) } else { write_failed() }
   claim if succeeds { logging.info called }
 

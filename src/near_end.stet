@@ -9,6 +9,7 @@ import server/private_rows { Private }
 import server/store
 import server/verbs { Verbs }
 import ./access
+import ./no_query { NoQuery }
 import ./paging { PageSize }
 import ./readings { ReadingResponse }
 import ./receivers { ReceiverResponse }
@@ -219,7 +220,7 @@ data MoveResponse is Json { moved: List<Text> }
 
 // The list is read in the change that moves it, so it can't be out of date, and a crash keeps all
 // of the moves or none.
-fn move_listed(caller: SignedIn<Text>, request: Request, move: Move) -> Response {
+fn move_listed(caller: SignedIn<Text>, request: Request, _query: NoQuery, move: Move) -> Response {
   claim if succeeds { is_reply_of_write(result) } else { write_failed() }
 
   response = database.write(request, caller, (state, tx) => {

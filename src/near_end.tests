@@ -127,6 +127,8 @@ test "a move with a query parameter is refused, even if that agrees with its bod
     }
 
     expect refuses_query(ann.post("/near-end/move?weeks=1", `{"pivot":"2027-01-08"}`))
+    expect refuses_query(ann.post("/near-end/move?pivot=2026-06-01", `{}`))
+    expect refuses_query(ann.post("/near-end/move?weeks=1", `{"pivot":"2026-06-01","weeks":1}`))
     expect anonymous().post("/near-end/move?weeks=1", `{"pivot":"2026-06-01"}`).status() == 401
     expect pivots(ann) == first_pivots
     expect moved(move_near_end(ann, "2026-06-01", 1)) == [p]
