@@ -84,6 +84,11 @@ fn post(caller: SignedIn<Text>, request: Request, body: Later<NewReading>) -> Re
   claim before save(_, _, _, new) { last Later<NewReading>.read returned sent and sent == new }
   claim if succeeds { last save returned saved and identical(result, saved) }
 
+  // The harm to rule out is that a reading goes missing with nothing in the log.
+  claim if fails {
+    after access.device_for(_) returned _ { logging.warn called }
+  }
+
   device = access.device_for(caller)
   save(caller, request, device, body.read()) catch e {
     // A 5xx isn't a refusal, since the reading may have been saved. The server logs those itself.
