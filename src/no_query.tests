@@ -5,18 +5,18 @@ import ./main as registry
 
 with scenarios
 
-data Parameter { name: Text, value: Text? } where not name.is_empty() or value is not none
+// These bounds keep a request's head under the server's 32 KB.
+type Piece = Text where it.size <= 400
+type Parameters = List<Parameter> where 1 <= it.size <= 12
+data Parameter { name: Piece, value: Piece? } where not name.is_empty() or value is not none
 
 fn Parameter.encoded(self) -> Text {
   name = @name.percent_encode()
   if @value is some(value) { "{name}={value.percent_encode()}" } else { name }
 }
 
-test "no move or correction with a query changes anything" (
-  first: Parameter,
-  more: List<Parameter>,
-) {
-  query = first.encoded() + more.map(parameter => "&{parameter.encoded()}").join("")
+test "no move or correction with a query changes anything" (parameters: Parameters) {
+  query = parameters.map(parameter => parameter.encoded()).join("&")
   scenarios.run(registry.main, () => {
     ann = sign_up("ann")
     (id, rover) = add_rover(ann, "2007-01-01")
@@ -38,6 +38,15 @@ test "no move or correction with a query changes anything" (
       expect once.post(path, body).status() == status
       expect refuses_query(once.post("{path}?{query}", body))
     }
+  })
+}
+
+test "a query that's too long to read gets 414, as on every route, and changes nothing" {
+  scenarios.run(registry.main, () => {
+    ann = sign_up("ann")
+    (id, _) = add_rover(ann, "2008-01-01")
+    expect ann.post("/near-end/move?{"a".repeat(33_000)}", `{"pivot":"2026-06-01"}`).status() == 414
+    expect ann.get("/receivers/{id}").text_at("pivot") == "2008-01-01"
   })
 }
 
