@@ -18,6 +18,7 @@
 12. It never changes a receiver that isn't on the caller's own `GET /near-end` at that moment, or any stored reading's date.
 13. Within the limit on a burst that README.md gives, every good reading that's sent whole to a server with room for it is stored once, whether or not its receiver waits.
 14. A `POST /near-end/move` or a correction that has a query parameter changes nothing.
+15. A post that fails once its receiver is known is logged with that receiver's id.
 
 ## Other rules
 - "Today" is the UTC date on the server's clock when a request is handled, and "this week" is the week, from Sunday, that holds it. If the clock is set back by up to a minute, a pivot is still judged by the later time, except in a preview.
@@ -48,4 +49,4 @@
 - Requests for a receiver's key that overlap all succeed, and only the last one's key works.
 - A move of a pivot that's repeated under its idempotency key is logged again, with `repeat=true`. If a move is saved just as its request is cut off, it's only logged when it's retried.
 - `POST /near-end/move` logs each receiver in `moved` as a single move does, and again on a repeat. A listed receiver that keeps a later pivot is logged as a refused move, and one that already has the pivot isn't logged. A future pivot is logged once, with no receiver's id.
-- A reading that's turned away before its receiver is known, as for a bad or replaced key, or whose body is over 64 KiB, needn't be logged with a receiver's id.
+- A reading that's turned away before its receiver is known, as for a bad or replaced key, or whose body is over 64 KiB, needn't be logged with a receiver's id. The server library only says whose key it is once the body has arrived, so that includes a post whose body is cut off.
