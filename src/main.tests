@@ -279,6 +279,18 @@ test "moving a pivot changes the dates of later readings only" {
   })
 }
 
+test "a late reading keeps its date only if the new pivot is early enough" {
+  with_server(() => {
+    ann = ann_on_january_7()
+    (id, rover) = add_rover(ann, "2008-01-01")
+    expect post_reading(rover, 403, 604_000).text_at("date") == "2027-01-02"
+    _ = move_pivot(ann, id, "2026-01-01")
+    expect post_reading(rover, 403, 604_000).text_at("date") == "2027-01-02"
+    _ = move_pivot(ann, id, "2027-01-07")
+    expect post_reading(rover, 403, 604_000).text_at("date") == "2046-08-18"
+  })
+}
+
 test "readings can be shown against the current pivot, which changes nothing that's stored" {
   with_server(() => {
     ann = sign_up("ann")
