@@ -1,7 +1,7 @@
 # Notes
 
 ## Open questions about the spec
-- What should `POST /near-end/move` do if a listed receiver's pivot is later than the one that's sent? The ticket moves every listed receiver, but rule 3 forbids moving that one. It keeps its pivot and is left out of `moved`, and the others move. The other choice is a 409 for the whole request, but then one receiver that's stored with a future pivot could hold up its whole fleet.
+None.
 
 ## Rules that must always hold
 1. A reading's week, corrected or not, is never before the week of the pivot shown with it, never 1024 or more weeks after it, and has the reported count as its low ten bits.
