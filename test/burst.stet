@@ -1,6 +1,6 @@
-// Has a whole fleet post to the built server at the same moment. PROGRAM is the server's path, and
-// PORT and URL are where it listens. The server gets what README.md asks for. On a machine that
-// allows fewer open files, the fleet is as large as README.md then promises, unless FLEET is set.
+// Has a whole fleet post to the built server at the same moment, on PORT. On a machine that allows
+// fewer open files than README.md asks for, the fleet is as large as it then promises, unless FLEET
+// is set.
 import exec
 import json { Json }
 import net
@@ -9,10 +9,8 @@ import settings
 import tasks
 import unix
 import web
+import ./harness { issue_key, reading_body, register, sign_up, start, stop }
 
-data Joined is Json { token: Text }
-data Registered is Json { id: Text }
-data Issued is Json { key: Text }
 data Reading is Json { date: Text, seconds: Int }
 data Readings is Json { readings: List<Reading> }
 data Moved is Json { moved: List<Text> }
@@ -26,37 +24,23 @@ fn open_files() -> Int {
   min(allowed, 24_000)
 }
 
-// Starts the server, and waits until it says that it's ready.
-fn start() -> exec.Child {
-  program = settings.program("PROGRAM") else panic("PROGRAM isn't set")
-  options = exec.Start {
-    output: :pipe,
+// The server gets the open files and the memory that README.md asks for, and no more.
+fn start_with_limits() -> exec.Child {
+  start(exec.Start {
     limits: [exec.ResourceLimit { resource: :files, soft: open_files(), hard: open_files() }],
     settings: [exec.EnvVar { name: "STET_MEMORY", value: "3G" }],
-    overrides: exec.any_environment(),
-  }
-
-  :started(server) = exec.start(program, options) else panic("the server didn't start")
-  if Exec.stream(server, :output)?.next() is none { panic("the server didn't start") }
-  server
-}
-
-fn sign_up() -> web.Client {
-  url = settings.url("URL") else panic("URL isn't set")
-  login = `{"name":"ann","password":"a long password"}`
-  token = web.Client { site: web.site(url) }.post_json<Joined>("/join", login).token
-  web.Client { site: web.site(url), auth: web.bearer_from_secret(token, url), timeout: 60s }
+  })
 }
 
 fn add_fleet(operator: web.Client, size: Int) -> List<Receiver> {
   tasks.map_index(size, max_tasks: clients, _ => {
-    id = operator.post_json<Registered>("/receivers", `{"name":"rover","pivot":"2008-01-01"}`).id
-    Receiver { id, key: operator.post_json<Issued>("/receivers/{id}/key", `{}`).key }
+    id = register(operator, "2008-01-01")
+    Receiver { id, key: issue_key(operator, id) }
   })
 }
 
-fn post_of(receiver: Receiver, seconds: Int) -> Text {
-  body = json.object().put("week", 404).put("seconds", seconds).finish()
+fn raw_post(receiver: Receiver, seconds: Int) -> Text {
+  body = reading_body(404, seconds)
   head = [
     "POST /readings HTTP/1.1",
     "host: localhost",
@@ -71,7 +55,7 @@ fn post_of(receiver: Receiver, seconds: Int) -> Text {
 // by their places in the fleet. The others hang up as soon as they've sent the request.
 fn post_together(fleet: [Receiver], seconds: Int, waits: fn(Int) -> Bool) {
   port = settings.port("PORT") else panic("PORT isn't set")
-  posts = fleet.map(receiver => post_of(receiver, seconds))
+  posts = fleet.map(receiver => raw_post(receiver, seconds))
   connections = fleet.map(_ => net.connect("127.0.0.1", port))
   for place, connection in connections {
     connection.add(posts[place])
@@ -100,8 +84,8 @@ fn check_stored(operator: web.Client, fleet: [Receiver], sent: [Int]) {
 }
 
 fn main() {
-  var server = start()
-  operator = sign_up()
+  var server = start_with_limits()
+  operator = sign_up("ann")
   size = settings.int("FLEET", min: 1) else min(largest_fleet, open_files() * 45 / 100)
   fleet = add_fleet(operator, size)
   post_together(fleet, 0, _ => true)
@@ -121,8 +105,8 @@ fn main() {
   )
 
   check_stored(operator, fleet, [1, 0, 0])
-  _ = exec.stop(server, :term, 10s)
-  server = start()
+  stop(server)
+  server = start_with_limits()
   check_stored(operator, fleet, [1, 0, 0])
-  _ = exec.stop(server, :term, 10s)
+  stop(server)
 }

@@ -1,64 +1,37 @@
 // Runs the built server on real sockets and files, with the largest fleet and the largest pages.
-// PROGRAM is the server's path, and URL is where it listens.
 import exec
 import json { Json }
-import settings
 import tasks
 import time { Date }
 import unix
 import web
+import ./harness {
+  add_rover, Identified, json_post, kill, post_reading, read_list, receiver_body, register, sign_up,
+  start,
+}
 
-data Login is Json { name: Text, password: Text }
-data Joined is Json { token: Text }
-data NewReceiver is Json { name: Text, pivot: Text }
-data Receiver is Json { id: Text }
-data Issued is Json { key: Text }
 data Reading is Json { date: Text }
 
 data Flagged is Json {
-  receiver: Receiver,
+  receiver: Identified,
   weeks_left: Int?,
   reading: Reading?,
   weeks_left_today: Int,
 }
 
-data NearEnd is Json { receivers: List<Flagged>, next: Text? }
-
 const largest_fleet = 10_000
-const longest_name = 200
+const longest_name: Text = "é".repeat(200)
 const clients = 50
-
-// Starts the server, and waits until it says that it's ready.
-fn start() -> exec.Child {
-  program = settings.program("PROGRAM") else panic("PROGRAM isn't set")
-  options = exec.Start { output: :pipe, overrides: exec.any_environment() }
-  :started(server) = exec.start(program, options) else panic("the server didn't start")
-  if Exec.stream(server, :output)?.next() is none { panic("the server didn't start") }
-  server
-}
-
-fn client_with(token: Str, url: Url) -> web.Client {
-  web.Client { site: web.site(url), auth: web.bearer_from_secret(copy token, url) }
-}
-
-fn new_receiver(pivot: Str = "2019-04-07") -> Text {
-  json.encode(NewReceiver { name: "é".repeat(longest_name), pivot })
-}
+const longest_wait = 10s  // No request here is a long change, so none gets the usual minute.
 
 // Adds a receiver that has reported the last second of its window.
-fn add_aging_receiver(operator: web.Client, url: Url) {
-  id = operator.post_json<Receiver>("/receivers", new_receiver()).id
-  key = operator.post_json<Issued>("/receivers/{id}/key", `{}`).key
-  _ = client_with(key, url).post_json<Reading>("/readings", `{"week":1023,"seconds":604799}`)
+fn add_aging_receiver(operator: web.Client) {
+  (_, rover) = add_rover(operator, "2019-04-07", longest_name)
+  post_reading(rover, 1023, 604_799)
 }
 
 fn all_near_end(operator: web.Client) -> List<Flagged> {
-  var found = List<Flagged>(), from = ""
-  loop {
-    page = operator.get_json<NearEnd>("/near-end?limit=1000&from={from}")
-    found.extend(page.receivers)
-    from = page.next else return found
-  }
+  read_list<Flagged>(operator, "/near-end?", "receivers")
 }
 
 fn this_week() -> Int {
@@ -68,10 +41,8 @@ fn this_week() -> Int {
 
 // Fills a fleet with receivers that have sent nothing, and whose windows ended with week 2047.
 fn check_run_out_fleet(operator: web.Client) {
-  _ = tasks.map_index(clients, _ => {
-    for _ in 0..largest_fleet / clients {
-      _ = operator.post_json<Receiver>("/receivers", new_receiver("1999-08-22"))
-    }
+  tasks.each_index(largest_fleet, max_tasks: clients, _ => {
+    _ = register(operator, "1999-08-22", longest_name)
   })
 
   // A new week may begin while the pages are read.
@@ -89,29 +60,22 @@ fn check_run_out_fleet(operator: web.Client) {
   }
 }
 
-fn sign_up(name: Str, url: Url) -> web.Client {
-  login = json.encode(Login { name, password: "a long password" })
-  client_with(web.Client { site: web.site(url) }.post_json<Joined>("/join", login).token, url)
-}
-
 fn main() {
-  url = settings.url("URL") else panic("URL isn't set")
   var server = start()
-  operator = sign_up("ann", url)
-  _ = tasks.map_index(clients, _ => {
-    for _ in 0..largest_fleet / clients { add_aging_receiver(operator, url) }
-  })
+  operator = sign_up("ann", timeout: longest_wait)
+  tasks.each_index(largest_fleet, max_tasks: clients, _ => add_aging_receiver(operator))
 
   // A full fleet gets the same refusal even if the pivot is in the future.
   full = `{"error":"conflict","message":"You have too many receivers."}`
   for pivot in ["2019-04-07", "9980-05-17"] {
-    one_more = web.Request { method: "POST", body: :bytes("application/json", new_receiver(pivot)) }
-    :response(refused) = operator.send("/receivers", one_more) else panic("there was no reply")
+    body = receiver_body(pivot, longest_name)
+    :response(refused) =
+      operator.send("/receivers", json_post(body)) else panic("there was no reply")
     if refused.status != 409 or refused.text() != full { panic("the quota wasn't kept") }
   }
 
   // It's all really on the disk.
-  _ = exec.stop(server, :kill, 0s)
+  kill(server)
   server = start()
   flagged = all_near_end(operator)
   if Set.of(flagged.map(entry => entry.receiver.id)).size != largest_fleet {
@@ -122,7 +86,7 @@ fn main() {
     panic("a reading has the wrong date")
   }
 
-  check_run_out_fleet(sign_up("bo", url))
+  check_run_out_fleet(sign_up("bo", timeout: longest_wait))
 
   // On Windows, :term is a kill.
   stopped = exec.stop(server, :term, 10s)
