@@ -1,7 +1,11 @@
-// The requests that operators and receivers send in the tests that run the whole server.
+// What the tests that run the whole server share: starting it on a simulated network, disk and
+// clock, sending the requests of operators and receivers, and reading the replies.
 import json
 import time
 import server/scenarios { Reply, TestClient, anonymous, as_user, checkpoint, move_clock }
+import ./main as registry
+
+pub fn with_server(scenario: fn()) { scenarios.run(registry.main, scenario) }
 
 // Sets the server's clock. A long step forward ends the operators' sessions.
 pub fn set_clock(date: Str, time_of_day: Str = "12:00:00") {
@@ -11,6 +15,12 @@ pub fn set_clock(date: Str, time_of_day: Str = "12:00:00") {
 
 pub fn sign_up(name: Str) -> TestClient {
   as_user(name).with_login(anonymous().post("/join", "name={name}&password={name}+password", :form))
+}
+
+// Sets the clock to a Thursday in week 2452, and signs Ann up.
+pub fn ann_on_january_7() -> TestClient {
+  set_clock("2027-01-07")
+  sign_up("ann")
 }
 
 pub fn log_in(name: Str) -> TestClient {
@@ -39,9 +49,14 @@ pub fn moved(reply: Reply) -> List<Text> {
   json.decode<List<Text>>(reply.json_at("moved"))
 }
 
+// Returns a client that sends the key in this reply.
+pub fn key_holder(issued: Reply) -> TestClient {
+  as_user("device").with_login(issued, token_at: "key")
+}
+
 // Issues the receiver a new key, and returns a client that sends it.
 pub fn device(operator: TestClient, id: Str) -> TestClient {
-  as_user("device").with_login(operator.post("/receivers/{id}/key", `{}`), token_at: "key")
+  key_holder(operator.post("/receivers/{id}/key", `{}`))
 }
 
 pub fn post_reading(rover: TestClient, week: Int, seconds: Int = 0) -> Reply {
@@ -52,6 +67,11 @@ pub fn post_reading(rover: TestClient, week: Int, seconds: Int = 0) -> Reply {
 pub fn add_rover(operator: TestClient, pivot: Str, name: Str = "rover") -> (Text, TestClient) {
   id = register(operator, pivot, name).text_at("id")
   (id, device(operator, id))
+}
+
+// Returns the items on one page of a list, which are under `name`.
+pub fn items(page: Reply, name: Str) -> List<json.Doc> {
+  List.filled_by(page.int_at("{name}.size"), i => json.parse(page.json_at("{name}.{i}")))
 }
 
 pub fn refusal(reply: Reply) -> (Int, Text) { (reply.status(), reply.text_at("error")) }

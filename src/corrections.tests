@@ -2,14 +2,11 @@
 import tasks
 import server/scenarios { TestClient, anonymous, checkpoint, kill, power_loss, start }
 import ./clients {
-  add_rover, correct, log_in, move_pivot, post_reading, preview_correction, refusal, refuses_query,
-  set_clock, sign_up, terms,
+  add_rover, ann_on_january_7, correct, items, log_in, move_pivot, post_reading, preview_correction,
+  refusal, refuses_query, set_clock, sign_up, terms, with_server,
 }
-import ./main as registry
 
 with scenarios
-
-fn with_server(scenario: fn()) { scenarios.run(registry.main, scenario) }
 
 // `posted` has the replies to its readings A, B, C and D.
 data RunOut { ann: TestClient, id: Text, rover: TestClient, posted: List<scenarios.Reply> }
@@ -154,18 +151,16 @@ test "a bad correction gets the first refusal that applies, and changes nothing"
 // Returns the date, the pivot and the correction's id of each reading in a list. The id is "" if
 // that's null.
 fn datings(operator: TestClient, id: Str, view: Str = "corrected") -> List<(Text, Text, Text)> {
-  page = operator.get("/receivers/{id}/readings?pivot={view}")
-  List.filled_by(page.int_at("readings.size"), i => {
-    is_corrected = page.json_at("readings.{i}.correction") != "null"
-    by: Text = if is_corrected { page.text_at("readings.{i}.correction") } else { "" }
-    (page.text_at("readings.{i}.date"), page.text_at("readings.{i}.pivot"), by)
+  items(operator.get("/receivers/{id}/readings?pivot={view}"), "readings").map(reading => {
+    correction = reading.at("correction")
+    by: Text = if correction.json() == "null" { "" } else { correction.text() }
+    (reading.at("date").text(), reading.at("pivot").text(), by)
   })
 }
 
 test "a correction or a preview with a query parameter is refused, as for a bad field" {
   with_server(() => {
-    set_clock("2027-01-07")
-    (ann, bo) = (sign_up("ann"), sign_up("bo"))
+    (ann, bo) = (ann_on_january_7(), sign_up("bo"))
     (id, rover) = add_rover(ann, "2007-01-01")
     expect post_reading(rover, 404).text_at("date") == "2007-05-20"
     _ = move_pivot(ann, id, "2026-01-01")
@@ -232,8 +227,7 @@ test "a correction re-dates the readings that it covers, and no later one" {
 
 test "a correction can take a reading off both near-end lists, and put it back" {
   with_server(() => {
-    set_clock("2027-01-07")
-    ann = sign_up("ann")
+    ann = ann_on_january_7()
     (id, rover) = add_rover(ann, "2026-01-01")
     expect post_reading(rover, 350).text_at("date") == "2045-08-06"
     for (pivot, date, listed) in [
@@ -255,8 +249,7 @@ test "a correction can take a reading off both near-end lists, and put it back" 
 
 test "a corrected date is measured to the end of the current window, and outlasts a move" {
   with_server(() => {
-    set_clock("2027-01-07")
-    ann = sign_up("ann")
+    ann = ann_on_january_7()
     (id, rover) = add_rover(ann, "2007-01-01")
     _ = post_reading(rover, 400)
     _ = move_pivot(ann, id, "2008-01-01")

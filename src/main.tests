@@ -3,23 +3,16 @@ import tasks
 import server/access_test { Customer }
 import server/request_search
 import server/scenarios {
-  Reply, TestClient, anonymous, as_user, checkpoint, kill, move_clock, power_loss, start,
+  Reply, TestClient, anonymous, checkpoint, kill, move_clock, power_loss, start,
 }
 import server/two_worlds
 import ./clients {
-  add_rover, correct, device, log_in, move_near_end, move_pivot, post_reading, preview_correction,
-  refusal, register, set_clock, sign_up, terms,
+  add_rover, ann_on_january_7, correct, device, items, key_holder, log_in, move_near_end,
+  move_pivot, post_reading, preview_correction, refusal, register, set_clock, sign_up, terms,
+  with_server,
 }
 
 with scenarios
-
-fn with_server(scenario: fn()) { scenarios.run(main, scenario) }
-
-// Sets the clock to a Thursday in week 2452, and signs Ann up.
-fn ann_on_january_7() -> TestClient {
-  set_clock("2027-01-07")
-  sign_up("ann")
-}
 
 test "an operator registers a receiver with a pivot" {
   with_server(() => {
@@ -340,7 +333,7 @@ test "the fleet's list has each receiver that's near the end, until its pivot ha
 
 // Returns each listed receiver's `weeks_left_today`.
 fn left_today(page: Reply) -> List<Int> {
-  List.filled_by(page.int_at("receivers.size"), i => page.int_at("receivers.{i}.weeks_left_today"))
+  items(page, "receivers").map(entry => entry.at("weeks_left_today").int())
 }
 
 fn first_has_no_reading(page: Reply) -> Bool {
@@ -574,7 +567,7 @@ test "a request for a key succeeds, however many others overtake it" {
     // That's more keys than the library keeps a record of.
     slow = issue_slowly(ann, id, newer => for _ in 0..120 { _ = device(newer, id) })
     expect slow.status() == 201
-    expect post_reading(as_user("device").with_login(slow, token_at: "key"), 404).status() == 201
+    expect post_reading(key_holder(slow), 404).status() == 201
   })
 }
 
@@ -584,7 +577,7 @@ test "a retry is stored once, even if its receiver's first two keys were asked f
     id = register(ann, "2020-01-01").text_at("id")
     slow =
       issue_slowly(ann, id, newer => { expect post_once(device(newer, id), 1).status() == 201 })
-    expect post_once(as_user("device").with_login(slow, token_at: "key"), 1).status() == 201
+    expect post_once(key_holder(slow), 1).status() == 201
     expect ann.get("/receivers/{id}/readings").int_at("readings.size") == 1
   })
 }

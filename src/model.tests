@@ -5,10 +5,9 @@ import json
 import time { Date }
 import server/scenarios { TestClient, kill, power_loss, start }
 import ./clients {
-  add_rover, correct, log_in, move_near_end, move_pivot, moved, post_reading, preview_correction,
-  refusal, set_clock, sign_up, terms,
+  add_rover, correct, items, log_in, move_near_end, move_pivot, moved, post_reading,
+  preview_correction, refusal, set_clock, sign_up, terms, with_server,
 }
-import ./main as registry
 
 with scenarios
 
@@ -252,13 +251,13 @@ fn Rover.near_end(self, margin: Int) -> List<Near> {
 
 // Follows `next` to a list's end, and returns its items.
 fn read_list(operator: TestClient, path: Str, name: Str, limit: Int) -> List<json.Doc> {
-  var items = List<json.Doc>(), from = ""
+  var found = List<json.Doc>(), from = ""
   loop {
     page = operator.get("{path}&limit={limit}&from={from}")
-    size = page.int_at("{name}.size")
-    expect size <= limit
-    for i in 0..size { items.push(json.parse(page.json_at("{name}.{i}"))) }
-    if page.json_at("next") == "null" { return items }
+    on_page = items(page, name)
+    expect on_page.size <= limit
+    found.append(on_page)
+    if page.json_at("next") == "null" { return found }
     from = page.text_at("next")
   }
 }
@@ -332,7 +331,7 @@ fn telling_margins(fleet: [Rover], today: Int) -> List<Int> {
 }
 
 fn play(actions: [Action], limit: Int) {
-  scenarios.run(registry.main, () => {
+  with_server(() => {
     var today = day_of("2027-01-07")
     set_clock(day_text(today))
     var operators = [sign_up("ann"), sign_up("bo")]

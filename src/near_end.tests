@@ -2,14 +2,11 @@
 import tasks
 import server/scenarios { Checkpoint, TestClient, anonymous, checkpoint, kill, power_loss, start }
 import ./clients {
-  add_rover, correct, device, log_in, move_near_end, move_pivot, moved, post_reading, refusal,
-  refuses_query, register, set_clock, sign_up, terms,
+  add_rover, ann_on_january_7, correct, device, items, log_in, move_near_end, move_pivot, moved,
+  post_reading, refusal, refuses_query, register, set_clock, sign_up, terms, with_server,
 }
-import ./main as registry
 
 with scenarios
-
-fn with_server(scenario: fn()) { scenarios.run(registry.main, scenario) }
 
 data Fleet { ann: TestClient, p: Text, q: Text, r: Text, s: Text }
 
@@ -17,21 +14,18 @@ data Fleet { ann: TestClient, p: Text, q: Text, r: Text, s: Text }
 const first_pivots: List<Text> = ["2007-01-01", "2008-01-01", "2010-01-01", "2026-01-01"]
 
 fn fleet_on_january_7() -> Fleet {
-  set_clock("2027-01-07")
-  ann = sign_up("ann")
+  ann = ann_on_january_7()
   ids = first_pivots.map(pivot => register(ann, pivot).text_at("id"))
   Fleet { ann, p: ids[0], q: ids[1], r: ids[2], s: ids[3] }
 }
 
-// Returns one field of each receiver in a list.
-fn column(operator: TestClient, path: Str, field: Str) -> List<Text> {
-  page = operator.get(path)
-  List.filled_by(page.int_at("receivers.size"), i => page.text_at("receivers.{i}.{field}"))
+fn pivots(operator: TestClient) -> List<Text> {
+  items(operator.get("/receivers"), "receivers").map(receiver => receiver.at("pivot").text())
 }
 
-fn pivots(operator: TestClient) -> List<Text> { column(operator, "/receivers", "pivot") }
-
-fn listed(operator: TestClient) -> List<Text> { column(operator, "/near-end", "receiver.id") }
+fn listed(operator: TestClient) -> List<Text> {
+  items(operator.get("/near-end"), "receivers").map(entry => entry.at("receiver").at("id").text())
+}
 
 test "one request moves the listed receivers and no others, and that survives a restart" {
   with_server(() => {
@@ -194,8 +188,7 @@ test "a move follows the list when the clock is set back across the start of a w
 test "a retry gets the first reply, and moves nothing more" {
   first_pivot = each("2007-01-01", "2026-01-01")  // With the second, nothing is listed at first.
   with_server(() => {
-    set_clock("2027-01-07")
-    ann = sign_up("ann")
+    ann = ann_on_january_7()
     _ = register(ann, first_pivot)
     (once, expected) = (ann.with_header("idempotency-key", "move"), listed(ann))
     first = move_near_end(once, "2026-06-01")

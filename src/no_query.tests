@@ -1,7 +1,8 @@
 // These tests run the real server, and send queries to the routes that take only a body.
 import server/scenarios
-import ./clients { add_rover, post_reading, refuses_query, set_clock, sign_up, terms }
-import ./main as registry
+import ./clients {
+  add_rover, ann_on_january_7, post_reading, refuses_query, sign_up, terms, with_server,
+}
 
 with scenarios
 
@@ -17,7 +18,7 @@ fn Parameter.encoded(self) -> Text {
 
 test "no move or correction with a query changes anything" (parameters: Parameters) {
   query = parameters.map(parameter => parameter.encoded()).join("&")
-  scenarios.run(registry.main, () => {
+  with_server(() => {
     ann = sign_up("ann")
     (id, rover) = add_rover(ann, "2007-01-01")
     _ = post_reading(rover, 404)
@@ -42,7 +43,7 @@ test "no move or correction with a query changes anything" (parameters: Paramete
 }
 
 test "a query that's too long to read gets 414, as on every route, and changes nothing" {
-  scenarios.run(registry.main, () => {
+  with_server(() => {
     ann = sign_up("ann")
     (id, _) = add_rover(ann, "2008-01-01")
     expect ann.post("/near-end/move?{"a".repeat(33_000)}", `{"pivot":"2026-06-01"}`).status() == 414
@@ -51,9 +52,8 @@ test "a query that's too long to read gets 414, as on every route, and changes n
 }
 
 test "an empty query has no parameter to refuse, and other routes ignore theirs" {
-  scenarios.run(registry.main, () => {
-    set_clock("2027-01-07")
-    ann = sign_up("ann")
+  with_server(() => {
+    ann = ann_on_january_7()
     (id, rover) = add_rover(ann, "2008-01-01")
     expect rover.post("/readings?unit=7", `{"week":404,"seconds":0}`).status() == 201
     expect ann.put("/receivers/{id}/pivot?weeks=1", `{"pivot":"2008-01-02"}`).status() == 200

@@ -1,11 +1,10 @@
 // These tests run the real server, and see what it logs of the posts that fail.
-import server/scenarios { Checkpoint, TestClient, as_user, checkpoint, set_disk_fault }
-import ./clients { add_rover, post_reading, refusal, register, set_clock, sign_up }
-import ./main as registry
+import server/scenarios { Checkpoint, TestClient, checkpoint, set_disk_fault }
+import ./clients {
+  add_rover, ann_on_january_7, key_holder, post_reading, refusal, register, sign_up, with_server,
+}
 
 with scenarios
-
-fn with_server(scenario: fn()) { scenarios.run(registry.main, scenario) }
 
 // Returns the log's warnings about this receiver.
 fn warnings(since: Checkpoint, id: Str) -> List<Text> {
@@ -14,13 +13,10 @@ fn warnings(since: Checkpoint, id: Str) -> List<Text> {
 
 test "a reading that's refused for a full disk is logged with its receiver's id, and not its key" {
   with_server(() => {
-    set_clock("2027-01-07")
-    ann = sign_up("ann")
+    ann = ann_on_january_7()
     id = register(ann, "2008-01-01").text_at("id")
     issued = ann.post("/receivers/{id}/key", `{}`)
-    rover = as_user("device")
-      .with_login(issued, token_at: "key")
-      .with_header("idempotency-key", "one-try")
+    rover = key_holder(issued).with_header("idempotency-key", "one-try")
     since = checkpoint()
     set_disk_fault(:full)
     for _ in 0..3 {

@@ -207,7 +207,7 @@ fn careless_server() -> u8 {
 }
 
 // Returns what the server logs as it refuses the reading, or none if that's saved.
-fn refusal(caller: TestClient, id: Str, body: Str = `{}`) -> Text? {
+fn logged_refusal(caller: TestClient, id: Str, body: Str = `{}`) -> Text? {
   since = checkpoint()
   status = caller.post("/careless/{id}", body).status()
   if status == 204 { return none }
@@ -221,11 +221,11 @@ test "a new reading has its receiver's operator and pivot" with scenarios {
   scenarios.run(careless_server, () => {
     rule = "a new reading has its receiver's operator and pivot"
     (id, rover) = add_rover(sign_up("ann"), "2010-06-15")
-    expect refusal(rover, id) is none
-    expect breaks(rule, refusal(rover, id, `{"owner":"bo"}`))
-    expect breaks(rule, refusal(rover, id, `{"year":2009}`))
-    expect breaks(rule, refusal(rover, id, `{"is_corrected":true}`))
-    expect breaks(rule, refusal(rover, "missing"))
+    expect logged_refusal(rover, id) is none
+    expect breaks(rule, logged_refusal(rover, id, `{"owner":"bo"}`))
+    expect breaks(rule, logged_refusal(rover, id, `{"year":2009}`))
+    expect breaks(rule, logged_refusal(rover, id, `{"is_corrected":true}`))
+    expect breaks(rule, logged_refusal(rover, "missing"))
   })
 }
 
@@ -235,9 +235,9 @@ test "only a receiver's own key adds its readings" with scenarios {
     (id, _) = add_rover(ann, "2010-06-15")
     (_, same_fleet) = add_rover(ann, "2010-06-15")
     (_, other_fleet) = add_rover(bo, "2010-06-15")
-    expect refusal(device(ann, id), id) is none
+    expect logged_refusal(device(ann, id), id) is none
     for caller in [ann, bo, same_fleet, other_fleet] {
-      expect breaks("only a receiver's own key adds its readings", refusal(caller, id))
+      expect breaks("only a receiver's own key adds its readings", logged_refusal(caller, id))
     }
   })
 }

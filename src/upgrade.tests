@@ -8,7 +8,7 @@ import server/saved_state_disk
 import server/scenarios { kill, send_sigterm, start }
 import server/store
 import server/verbs { Verbs }
-import ./clients { correct, move_pivot, set_clock, sign_up, terms }
+import ./clients { ann_on_january_7, correct, move_pivot, terms }
 import ./main as registry
 import ./state { Receiver, ReceiverIndexes }
 import ./weeks { Pivot, SecondsIntoWeek, WeekCount }
@@ -82,8 +82,7 @@ fn either_build() -> u8 {
 
 test "a reading that was stored before corrections is listed, and can be corrected" with scenarios {
   scenarios.run(either_build, settings: ["BUILD=old"], () => {
-    set_clock("2027-01-07")
-    ann = sign_up("ann")
+    ann = ann_on_january_7()
     id = ann.post("/old-rows", "").body
     if each(true, false) { kill() } else { send_sigterm() }
     start(["BUILD=new"])
