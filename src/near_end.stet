@@ -82,28 +82,31 @@ fn page_near_end(
   viewer: access.Viewer,
   id: Str,
   receiver: Receiver,
-  query: NearEndQuery,
+  margin: Margin,
+  from: Str,
+  limit: PageSize,
 ) -> store.Page<NearEndReading> {
-  first_week = weeks.start_of_margin(receiver.pivot, query.weeks)
+  first_week = weeks.start_of_margin(receiver.pivot, margin)
   near_end = state.readings.all_by(it => it.date).under(id).from((id, first_week)).reversed()
-  near_end.page(query.from, query.limit, ((_, reading_id), stored) => {
+  near_end.page(from, limit, ((_, reading_id), stored) => {
     response_for(reading_id, try viewer.read(stored), receiver.pivot)
   })
 }
 
-data ReadingsResponse { readings: List<NearEndReading>, next: Text? }
-ReadingsResponse is Json { writes_null = true }
+data NearEndReadingsPage { readings: List<NearEndReading>, next: Text? }
+NearEndReadingsPage is Json { writes_null = true }
 
 fn list_readings(
   caller: SignedIn<Text>,
   request: Request,
   id: Str,
   query: NearEndQuery,
-) -> ReadingsResponse {
+) -> NearEndReadingsPage {
   database.read(request, state => {
     viewer = access.viewer_for(caller)
-    page = page_near_end(state, viewer, id, access.receiver(state, viewer, id), query)
-    ReadingsResponse { readings: page.items, next: page.next }
+    receiver = access.receiver(state, viewer, id)
+    page = page_near_end(state, viewer, id, receiver, query.weeks, query.from, query.limit)
+    NearEndReadingsPage { readings: page.items, next: page.next }
   })
 }
 
@@ -160,18 +163,18 @@ fn find_entry(
   today: Date,
   margin: Margin,
 ) -> NearEndReceiver? {
-  found = page_near_end(state, viewer, id, receiver, NearEndQuery { weeks: margin, limit: 1 })
+  found = page_near_end(state, viewer, id, receiver, margin, from: "", limit: 1)
   entry_for(id, receiver, found.items.first(), today, margin)
 }
 
-data ReceiversResponse { receivers: List<NearEndReceiver>, next: Text? }
-ReceiversResponse is Json { writes_null = true }
+data NearEndReceiversPage { receivers: List<NearEndReceiver>, next: Text? }
+NearEndReceiversPage is Json { writes_null = true }
 
 fn list_receivers(
   caller: SignedIn<Text>,
   request: Request,
   query: NearEndQuery,
-) -> ReceiversResponse {
+) -> NearEndReceiversPage {
   today = time.date(Clock.now())
   database.read(request, state => {
     viewer = access.viewer_for(caller)
@@ -180,7 +183,7 @@ fn list_receivers(
       find_entry(state, viewer, id, try viewer.read(stored), today, query.weeks)
     })
 
-    ReceiversResponse { receivers: page.items, next: page.next }
+    NearEndReceiversPage { receivers: page.items, next: page.next }
   })
 }
 

@@ -16,7 +16,7 @@ pub fn add_routes(edit router: http.Router<Text>) {
   router.write("POST /receivers", register)
   router.read("GET /receivers", list)
   router.read("GET /receivers/:id", show)
-  router.write("PUT /receivers/:id/pivot", move_pivot)
+  router.write("PUT /receivers/:id/pivot", move_one)
 }
 
 pub data ReceiverResponse is Json { id: Text, name: Text, pivot: Pivot, window: weeks.Window }
@@ -104,7 +104,7 @@ spec fn may_move(own: Receiver?, to: Pivot, now: Moment) -> Bool {
     and (has_begun(to, now) or to == receiver.pivot)
 }
 
-fn move_pivot(caller: SignedIn<Text>, request: Request, id: Str, new: NewPivot) -> Response {
+fn move_one(caller: SignedIn<Text>, request: Request, id: Str, new: NewPivot) -> Response {
   claim if succeeds { is_reply_of_write(result) } else { write_failed() }
   claim if succeeds { logging.info called }
 
@@ -120,7 +120,7 @@ fn move_pivot(caller: SignedIn<Text>, request: Request, id: Str, new: NewPivot) 
         and identical(result, http.json_of(200, response_for(id, now)))
     }
 
-    receiver = set_pivot(edit state, tx, id, new.pivot)
+    receiver = check_and_store_pivot(edit state, tx, id, new.pivot)
     http.json_of(200, response_for(id, receiver))
   }) catch e {
     if e.code is "earlier_pivot" | "future_pivot" { log_refusal(id, new.pivot) }
@@ -143,7 +143,7 @@ fn log_refusal(id: Str, pivot: Pivot) {
 }
 
 // Returns the receiver as it's now stored.
-fn set_pivot(edit state: State, tx: Tx, id: Text, pivot: Pivot) -> Receiver {
+fn check_and_store_pivot(edit state: State, tx: Tx, id: Text, pivot: Pivot) -> Receiver {
   // The last two lines are what the proofs of the rules about pivots in `State.rules` need.
   claim if succeeds {
     state.receivers.differs_only_at((old state).receivers, id)
@@ -157,7 +157,7 @@ fn set_pivot(edit state: State, tx: Tx, id: Text, pivot: Pivot) -> Receiver {
 
   var receiver = access.receiver(state, access.writer_for(tx), id)
   is_new = pivot != receiver.pivot
-  if not receiver.move_pivot(pivot) {
+  if not receiver.set_pivot_unless_earlier(pivot) {
     fail error.conflict("A pivot can only move forward.", code: "earlier_pivot")
   }
 
@@ -210,7 +210,7 @@ pub fn advance_pivots(edit state: State, tx: Tx, ids: [Text], pivot: Pivot) -> L
 
     current = access.receiver(state, access.writer_for(tx), id).pivot
     if current < pivot {
-      _ = set_pivot(edit state, tx, id, pivot)
+      _ = check_and_store_pivot(edit state, tx, id, pivot)
       moved.push(id)
     } else if current > pivot {
       log_refusal(id, pivot)  // That's so whether or not the change is saved.

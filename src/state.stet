@@ -14,7 +14,7 @@ pub type Name = Text where 1 <= it.char_count() <= 200
 pub data Receiver { name: Name, pivot: Pivot }
 
 // Returns false if `pivot` is too early. The same date is accepted, so that a retry succeeds.
-pub fn Receiver.move_pivot(edit self, pivot: Pivot) -> Bool {
+pub fn Receiver.set_pivot_unless_earlier(edit self, pivot: Pivot) -> Bool {
   claim result == (pivot.day_number() >= old @pivot.day_number())
   claim @pivot == if result { pivot } else { old @pivot }
 
