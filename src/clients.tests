@@ -63,6 +63,11 @@ pub fn post_reading(rover: TestClient, week: Int, seconds: Int = 0) -> Reply {
   rover.post("/readings", json.object().put("week", week).put("seconds", seconds).finish())
 }
 
+// Posts the reading with this number, under an idempotency key of its own.
+pub fn post_once(rover: TestClient, number: Int) -> Reply {
+  post_reading(rover.with_header("idempotency-key", "reading-{number}"), 404, number)
+}
+
 // Registers a receiver, and returns its id and a client that sends its key.
 pub fn add_rover(operator: TestClient, pivot: Str, name: Str = "rover") -> (Text, TestClient) {
   id = register(operator, pivot, name).text_at("id")

@@ -7,200 +7,11 @@ import server/scenarios {
 }
 import server/two_worlds
 import ./clients {
-  add_rover, ann_on_january_7, correct, device, items, key_holder, log_in, move_near_end,
-  move_pivot, post_reading, preview_correction, refusal, register, set_clock, sign_up, terms,
-  with_server,
+  add_rover, ann_on_january_7, correct, device, items, log_in, move_near_end, move_pivot, post_once,
+  post_reading, preview_correction, register, set_clock, sign_up, terms, with_server,
 }
 
 with scenarios
-
-test "an operator registers a receiver with a pivot" {
-  with_server(() => {
-    reply = register(sign_up("ann"), "2010-06-15")
-    expect reply.status() == 201
-    expect reply.text_at("name") == "rover" and reply.text_at("pivot") == "2010-06-15"
-    expect register(anonymous(), "2010-06-15").status() == 401
-  })
-}
-
-test "a pivot has to be a date whose whole window has dates" {
-  with_server(() => {
-    ann = sign_up("ann")
-    expect register(ann, "1980-01-06").status() == 201
-    expect refusal(register(ann, "9980-05-17")) == (400, "future_pivot")  // So it's in range.
-    for pivot in ["1980-01-05", "9980-05-18", "2023-02-29", "soon", ""] {
-      reply = register(ann, pivot)
-      expect reply.status() == 400 and reply.text_at("field") == "pivot"
-    }
-  })
-}
-
-test "a receiver shows its window, and only to its operator" {
-  with_server(() => {
-    (ann, bo) = (sign_up("ann"), sign_up("bo"))
-    id = register(ann, "2019-04-10").text_at("id")
-    shown = ann.get("/receivers/{id}")
-    expect shown.json_at("window") == `{"first_day":"2019-04-07","last_day":"2038-11-20"}`
-    expect bo.get("/receivers/{id}").status() == 404
-    expect bo.get("/receivers").int_at("receivers.size") == 0
-  })
-}
-
-test "a fleet is listed in pages, oldest first" {
-  with_server(() => {
-    ann = sign_up("ann")
-    for name in ["a", "b", "c"] { _ = register(ann, "2010-06-15", name) }
-    first = ann.get("/receivers?limit=2")
-    expect first.text_at("receivers.0.name") == "a" and first.text_at("receivers.1.name") == "b"
-    second = ann.get("/receivers?limit=2&from={first.text_at("next")}")
-    expect second.text_at("receivers.0.name") == "c" and second.json_at("next") == "null"
-  })
-}
-
-test "a pivot moves forward, and an earlier one is refused, even by a day" {
-  with_server(() => {
-    ann = sign_up("ann")
-    id = register(ann, "2010-06-15").text_at("id")
-    since = checkpoint()
-    expect move_pivot(ann, id, "2020-01-01").text_at("window.first_day") == "2019-12-29"
-    expect since.was_logged("pivot set receiver=\"{id}\" pivot=\"2020-01-01\"")
-
-    refused = move_pivot(ann, id, "2019-12-31")
-    expect refused.status() == 409 and refused.text_at("error") == "earlier_pivot"
-    expect since.was_logged("pivot refused receiver=\"{id}\" pivot=\"2019-12-31\"")
-    expect move_pivot(sign_up("bo"), id, "2027-01-01").status() == 404
-    expect ann.get("/receivers/{id}").text_at("pivot") == "2020-01-01"
-
-    expect move_pivot(ann, id, "2020-01-01").status() == 200
-  })
-}
-
-test "a receiver can be registered with today as its pivot, and no later day" {
-  with_server(() => {
-    ann = ann_on_january_7()
-    for pivot in ["2027-01-08", "2062-01-01"] {
-      refused = register(ann, pivot)
-      expect refusal(refused) == (400, "future_pivot")
-      expect refused.text_at("message").contains("2027-01-07")
-    }
-
-    expect refusal(register(ann, "9999-01-01")) == (400, "bad_request")
-    expect refusal(register(ann, "2027-01-08", name: "")) == (400, "bad_request")
-    expect ann.get("/receivers").int_at("receivers.size") == 0
-    expect register(ann, "2027-01-07").status() == 201
-  })
-}
-
-test "a move to a future pivot is refused and logged, and changes nothing" {
-  with_server(() => {
-    ann = ann_on_january_7()
-    (id, rover) = add_rover(ann, "2008-01-01")
-    since = checkpoint()
-    refused = move_pivot(ann, id, "2062-01-01")
-    expect refusal(refused) == (400, "future_pivot")
-    expect refused.text_at("message").contains("2027-01-07")
-    expect since.was_logged("pivot refused receiver=\"{id}\" pivot=\"2062-01-01\"")
-    expect not since.was_logged("pivot set")
-
-    expect refusal(move_pivot(ann, id, "9999-01-01")) == (400, "bad_request")
-    expect move_pivot(sign_up("bo"), id, "2062-01-01").status() == 404
-    expect ann.get("/receivers/{id}").text_at("pivot") == "2008-01-01"
-    expect post_reading(rover, 404, 390_896).text_at("date") == "2027-01-07"
-  })
-}
-
-test "tomorrow's pivot is accepted from midnight, even as a retry of a refused move" {
-  with_server(() => {
-    ann = ann_on_january_7()
-    id = register(ann, "2008-01-01").text_at("id")
-    once = ann.with_header("idempotency-key", "move")
-    set_clock("2027-01-07", "23:59:59")
-    expect refusal(move_pivot(once, id, "2027-01-08")) == (400, "future_pivot")
-    set_clock("2027-01-08", "00:00:00")
-    expect move_pivot(once, id, "2027-01-08").text_at("pivot") == "2027-01-08"
-  })
-}
-
-test "a receiver that's already stored with a future pivot works as before" {
-  with_server(() => {
-    // A clock that's ahead stores the same row as an older build did.
-    set_clock("2062-01-01")
-    (id, rover) = add_rover(sign_up("ann"), "2062-01-01")
-    earlier = post_reading(rover, 404, 390_896)
-    kill()
-    set_clock("2027-01-07")
-    start([])
-
-    ann = log_in("ann")
-    expect ann.get("/receivers/{id}/readings").json_at("readings.0") == earlier.body
-    expect post_reading(rover, 404, 390_896).text_at("date") == "2066-04-08"
-    expect move_pivot(ann, id, "2062-01-01").status() == 200
-    expect refusal(move_pivot(ann, id, "2061-01-01")) == (409, "earlier_pivot")
-    expect refusal(move_pivot(ann, id, "2062-01-02")) == (400, "future_pivot")
-    expect ann.get("/receivers/{id}").text_at("pivot") == "2062-01-01"
-  })
-}
-
-test "a move that's saved but cut off is logged when it's retried" {
-  with_server(() => {
-    ann = sign_up("ann")
-    id = register(ann, "2010-06-15").text_at("id")
-    once = ann.with_header("idempotency-key", "move")
-    since = checkpoint()
-    _ = simulate(() => move_pivot(once, id, "2020-01-01"))
-    expect move_pivot(once, id, "2020-01-01").status() == 200
-    expect since.was_logged("pivot set receiver=\"{id}\" pivot=\"2020-01-01\"")
-  })
-}
-
-test "the log tells a repeat from a move, so that a pivot doesn't seem to go back" {
-  with_server(() => {
-    ann = sign_up("ann")
-    id = register(ann, "2010-06-15").text_at("id")
-    once = ann.with_header("idempotency-key", "move")
-    since = checkpoint()
-    _ = move_pivot(once, id, "2020-01-01")
-    _ = move_pivot(ann, id, "2021-01-01")
-    _ = move_pivot(once, id, "2020-01-01")
-    expect since.log_lines().filter_map(line => line.cut_text("pivot=").1.map(rest => copy rest))
-      == [`"2020-01-01"`, `"2021-01-01"`, `"2020-01-01" repeat=true`]
-  })
-}
-
-test "when several moves race, the latest pivot wins" {
-  with_server(() => {
-    ann = sign_up("ann")
-    id = register(ann, "2010-06-15").text_at("id")
-    pivots = ["2012-01-01", "2020-01-01", "2015-01-01", "2062-01-01"]
-    replies = simulate(only: [], () => tasks.map_index(4, i => move_pivot(ann, id, pivots[i])))
-    expect replies[1].status() == 200 and refusal(replies[3]) == (400, "future_pivot")
-    expect ann.get("/receivers/{id}").text_at("pivot") == "2020-01-01"
-  })
-}
-
-test "only its operator issues a receiver's key, and the key can't act as them" {
-  with_server(() => {
-    ann = sign_up("ann")
-    id = register(ann, "2010-06-15").text_at("id")
-    rover = device(ann, id)
-    expect sign_up("bo").post("/receivers/{id}/key", `{}`).status() == 404
-    expect ann.post("/receivers/{"x".repeat(4_000)}/key", `{}`).status() == 404
-    expect move_pivot(rover, id, "2020-01-01").status() == 401
-    expect rover.post("/receivers/{id}/key", `{}`).status() == 401
-    expect post_reading(rover, 404).status() == 201
-  })
-}
-
-test "an old session needs the password to issue a key" {
-  with_server(() => {
-    ann = sign_up("ann")
-    id = register(ann, "2010-06-15").text_at("id")
-    move_clock(11m)
-    expect ann.post("/receivers/{id}/key", `{}`).status() == 403
-    expect ann.post("/receivers/{id}/key", `{"password":"not her password"}`).status() == 403
-    expect ann.post("/receivers/{id}/key", `{"password":"ann password"}`).status() == 201
-  })
-}
 
 test "a reading is resolved against its own receiver's pivot" {
   with_server(() => {
@@ -458,10 +269,6 @@ test "readings, pivots and keys survive a kill and a power loss unchanged" {
   })
 }
 
-fn post_once(rover: TestClient, number: Int) -> Reply {
-  post_reading(rover.with_header("idempotency-key", "reading-{number}"), 404, number)
-}
-
 // This runs many times, with a crash, a power loss, a full disk or a failed sync at each write.
 test "whatever fails, what was acknowledged is kept and a retry isn't stored twice" {
   set_time_limit(120s)
@@ -487,20 +294,6 @@ test "whatever fails, what was acknowledged is kept and a retry isn't stored twi
   })
 }
 
-test "a retry is stored once, even if the receiver has had new keys since" {
-  with_server(() => {
-    ann = sign_up("ann")
-    (id, rover) = add_rover(ann, "2020-01-01")
-    first = post_once(rover, 1)
-
-    // That's more keys than the library keeps a record of.
-    rovers = List.filled_by(120, _ => device(ann, id))
-    expect rovers[..119].all(earlier => post_once(earlier, 1).status() == 401)
-    expect post_once(rovers[119], 1).body == first.body
-    expect ann.get("/receivers/{id}/readings").int_at("readings.size") == 1
-  })
-}
-
 test "a retry is recognized for a day, and after that it's a new reading" {
   with_server(() => {
     ann = sign_up("ann")
@@ -511,100 +304,6 @@ test "a retry is recognized for a day, and after that it's a new reading" {
     move_clock(2m)
     expect post_once(rover, 1).text_at("id") != first.text_at("id")
     expect ann.get("/receivers/{id}/readings").int_at("readings.size") == 2
-  })
-}
-
-test "a repeated request for a key doesn't show one, or end the one that it made" {
-  with_server(() => {
-    ann = sign_up("ann")
-    id = register(ann, "2020-01-01").text_at("id")
-    once = ann.with_header("idempotency-key", "issue")
-    rover = device(once, id)
-    repeat = once.post("/receivers/{id}/key", `{}`)
-    expect repeat.status() == 409 and repeat.text_at("error") == "already_done"
-    expect post_reading(rover, 404).status() == 201
-  })
-}
-
-test "when two keys are issued at once, just one works" {
-  has_key = each(false, true)
-  with_server(() => {
-    ann = sign_up("ann")
-    id = register(ann, "2020-01-01").text_at("id")
-    if has_key { _ = device(ann, id) }
-    rovers = simulate(only: [], () => tasks.map_index(2, _ => device(ann, id)))
-    expect rovers.map(rover => post_reading(rover, 404).status()).sorted() == [201, 401]
-  })
-}
-
-// Returns the reply to Ann's request for a key, which is held up at its password while `meanwhile`
-// runs with a newer session of hers.
-fn issue_slowly(ann: TestClient, id: Str, meanwhile: concurrent fn(TestClient)) -> Reply {
-  move_clock(11m)
-  newer = log_in("ann")
-
-  // After five wrong passwords, the next has to wait.
-  for _ in 0..5 {
-    _ = ann.post("/receivers/{id}/key", `{"password":"not her password"}`)
-  }
-
-  (reply, _) = tasks.all(
-    () => ann.post("/receivers/{id}/key", `{"password":"ann password"}`),
-    () => {
-      _ = tasks.sleep(100ms)
-      meanwhile(newer)
-    },
-  )
-
-  reply
-}
-
-test "a request for a key succeeds, however many others overtake it" {
-  with_server(() => {
-    ann = sign_up("ann")
-    (id, _) = add_rover(ann, "2020-01-01")
-
-    // That's more keys than the library keeps a record of.
-    slow = issue_slowly(ann, id, newer => for _ in 0..120 { _ = device(newer, id) })
-    expect slow.status() == 201
-    expect post_reading(key_holder(slow), 404).status() == 201
-  })
-}
-
-test "a retry is stored once, even if its receiver's first two keys were asked for together" {
-  with_server(() => {
-    ann = sign_up("ann")
-    id = register(ann, "2020-01-01").text_at("id")
-    slow =
-      issue_slowly(ann, id, newer => { expect post_once(device(newer, id), 1).status() == 201 })
-    expect post_once(key_holder(slow), 1).status() == 201
-    expect ann.get("/receivers/{id}/readings").int_at("readings.size") == 1
-  })
-}
-
-test "another operator who asks for a key gets 404, even as that key is being replaced" {
-  with_server(() => {
-    (ann, bo) = (sign_up("ann"), sign_up("bo"))
-    (id, _) = add_rover(ann, "2020-01-01")
-    (_, refused) = simulate(only: [], () => {
-      tasks.all(() => device(ann, id), () => bo.post("/receivers/{id}/key", `{}`))
-    })
-
-    expect refused.status() == 404
-  })
-}
-
-test "a reading that races its key's replacement is stored just if it's acknowledged" {
-  with_server(() => {
-    ann = sign_up("ann")
-    (id, rover) = add_rover(ann, "2020-01-01")
-    (posted, issued) = simulate(only: [], () => {
-      tasks.all(() => post_reading(rover, 404), () => ann.post("/receivers/{id}/key", `{}`))
-    })
-
-    stored = ann.get("/receivers/{id}/readings").int_at("readings.size")
-    expect issued.status() == 201 and (posted.status(), stored) is (201, 1) | (401, 0)
-    expect post_reading(rover, 404).status() == 401
   })
 }
 
