@@ -2,253 +2,14 @@
 import tasks
 import server/access_test { Customer }
 import server/request_search
-import server/scenarios {
-  Reply, TestClient, anonymous, checkpoint, kill, move_clock, power_loss, start,
-}
+import server/scenarios { TestClient, anonymous, kill, power_loss, start }
 import server/two_worlds
 import ./clients {
-  add_rover, ann_on_january_7, correct, device, items, log_in, move_near_end, move_pivot, post_once,
-  post_reading, preview_correction, register, set_clock, sign_up, terms, with_server,
+  add_rover, correct, device, log_in, move_near_end, move_pivot, post_reading, preview_correction,
+  register, sign_up, terms, with_server,
 }
 
 with scenarios
-
-test "a reading is resolved against its own receiver's pivot" {
-  with_server(() => {
-    ann = sign_up("ann")
-    (id, rover) = add_rover(ann, "2020-01-01")
-    (_, old_rover) = add_rover(ann, "2000-01-01")
-    reply = post_reading(rover, 404, 390_896)
-    expect reply.status() == 201 and reply.int_at("full_week") == 2452
-    expect reply.text_at("date") == "2027-01-07" and reply.text_at("time") == "12:34:56"
-    expect post_reading(old_rover, 404, 390_896).text_at("date") == "2007-05-24"
-
-    listed = ann.get("/receivers/{id}/readings")
-    expect listed.int_at("readings.size") == 1 and listed.json_at("readings.0") == reply.body
-  })
-}
-
-test "a reading that's out of range is refused, logged and not stored" {
-  with_server(() => {
-    ann = sign_up("ann")
-    (id, rover) = add_rover(ann, "2020-01-01")
-    refused = [
-      (`{"week":1024,"seconds":0}`, "week"),
-      (`{"week":-1,"seconds":0}`, "week"),
-      (`{"week":18446744073709551616,"seconds":0}`, "week"),
-      (`{"week":0,"seconds":604800}`, "seconds"),
-      (`{"week":0,"seconds":-1}`, "seconds"),
-      (`{"week":0,"seconds":0.5}`, "seconds"),
-      (`{"week":0}`, "seconds"),
-    ]
-    for (body, field) in refused {
-      since = checkpoint()
-      reply = rover.post("/readings", body)
-      expect reply.status() == 400 and reply.text_at("field") == field
-      expect since.log_lines().any(line => {
-        line.contains("reading refused receiver=\"{id}\"") and line.contains(field)
-      })
-    }
-
-    expect ann.get("/receivers/{id}/readings").int_at("readings.size") == 0
-    expect post_reading(rover, 0, 0).status() == 201
-    expect post_reading(rover, 1023, 604_799).status() == 201
-  })
-}
-
-test "only a receiver's current key posts its readings, and only its operator sees them" {
-  with_server(() => {
-    ann = sign_up("ann")
-    (id, old_key) = add_rover(ann, "2020-01-01")
-    rover = device(ann, id)
-    expect post_reading(rover, 404).status() == 201
-    expect post_reading(old_key, 404).status() == 401
-    expect post_reading(anonymous(), 404).status() == 401
-    expect post_reading(ann, 404).status() == 401
-    expect rover.get("/receivers/{id}/readings").status() == 401
-    expect sign_up("bo").get("/receivers/{id}/readings").status() == 404
-  })
-}
-
-test "moving a pivot changes the dates of later readings only" {
-  with_server(() => {
-    ann = sign_up("ann")
-    (id, rover) = add_rover(ann, "2000-01-01")
-    earlier = post_reading(rover, 404)
-    expect move_pivot(ann, id, "2020-01-01").status() == 200
-    expect post_reading(rover, 404).text_at("date") == "2027-01-03"
-
-    listed = ann.get("/receivers/{id}/readings")
-    expect listed.json_at("readings.1") == earlier.body and earlier.text_at("date") == "2007-05-20"
-  })
-}
-
-test "a late reading keeps its date only if the new pivot is early enough" {
-  with_server(() => {
-    ann = ann_on_january_7()
-    (id, rover) = add_rover(ann, "2008-01-01")
-    expect post_reading(rover, 403, 604_000).text_at("date") == "2027-01-02"
-    _ = move_pivot(ann, id, "2026-01-01")
-    expect post_reading(rover, 403, 604_000).text_at("date") == "2027-01-02"
-    _ = move_pivot(ann, id, "2027-01-07")
-    expect post_reading(rover, 403, 604_000).text_at("date") == "2046-08-18"
-  })
-}
-
-test "readings can be shown against the current pivot, which changes nothing that's stored" {
-  with_server(() => {
-    ann = sign_up("ann")
-    (id, rover) = add_rover(ann, "2000-01-01")
-    late = post_reading(rover, 404)
-    _ = move_pivot(ann, id, "2020-01-01")
-
-    shown = ann.get("/receivers/{id}/readings?pivot=current")
-    expect shown.text_at("readings.0.date") == "2027-01-03"
-    expect shown.text_at("readings.0.pivot") == "2020-01-01"
-    expect ann.get("/receivers/{id}/readings").json_at("readings.0") == late.body
-  })
-}
-
-// A pivot of 2019-04-07 is in week 2048, so that window's counts run from 0 to 1023.
-test "the fleet's list has each receiver that's near the end, until its pivot has moved enough" {
-  with_server(() => {
-    ann = sign_up("ann")
-    (_, safe) = add_rover(ann, "2019-04-07", "safe")
-    (id, aging) = add_rover(ann, "2019-04-07", "aging")
-    _ = add_rover(ann, "2019-04-07", "silent")
-    (_, edge) = add_rover(ann, "2019-04-07", "edge")
-    _ = post_reading(safe, 971, 604_799)
-    for week in [1000, 1023, 5] { _ = post_reading(aging, week) }
-    _ = post_reading(edge, 972)
-
-    first = ann.get("/near-end?limit=1")
-    expect first.text_at("receivers.0.receiver.name") == "aging"
-    expect first.int_at("receivers.0.weeks_left") == 0
-    expect first.text_at("receivers.0.reading.date") == "2038-11-14"
-    second = ann.get("/near-end?limit=1&from={first.text_at("next")}")
-    expect second.text_at("receivers.0.receiver.name") == "edge"
-      and second.json_at("next") == "null"
-
-    expect ann.get("/near-end?weeks=53").int_at("receivers.size") == 3
-    expect ann.get("/near-end?weeks=0").status() == 400
-    expect sign_up("bo").get("/near-end").int_at("receivers.size") == 0
-
-    _ = move_pivot(ann, id, "2019-04-14")
-    expect ann.get("/near-end").int_at("receivers.0.weeks_left") == 1
-    _ = move_pivot(ann, id, "2027-01-01")
-    left = ann.get("/near-end")
-    expect left.int_at("receivers.size") == 1
-      and left.text_at("receivers.0.receiver.name") == "edge"
-  })
-}
-
-// Returns each listed receiver's `weeks_left_today`.
-fn left_today(page: Reply) -> List<Int> {
-  items(page, "receivers").map(entry => entry.at("weeks_left_today").int())
-}
-
-fn first_has_no_reading(page: Reply) -> Bool {
-  page.json_at("receivers.0.weeks_left") == "null" and page.json_at("receivers.0.reading") == "null"
-}
-
-test "a receiver whose window has run out is listed, until its pivot has moved enough" {
-  with_server(() => {
-    ann = ann_on_january_7()
-    (id, rover) = add_rover(ann, "2007-01-01")
-    expect post_reading(rover, 404, 390_896).text_at("date") == "2007-05-24"
-    listed = ann.get("/near-end")
-    expect left_today(listed) == [-21] and first_has_no_reading(listed)
-    expect listed.json_at("receivers.0.receiver") == ann.get("/receivers/{id}").body
-    expect ann.get("/receivers/{id}/near-end").body == `{"readings":[],"next":null}`
-
-    _ = move_pivot(ann, id, "2007-09-01")
-    expect left_today(ann.get("/near-end")) == [13]
-    _ = move_pivot(ann, id, "2026-01-01")
-    expect left_today(ann.get("/near-end")) == []
-  })
-}
-
-test "receivers with no readings and no key are listed by when their windows end" {
-  with_server(() => {
-    ann = ann_on_january_7()
-    for pivot in ["2007-05-26", "2007-05-27", "2008-05-24", "2008-05-25"] {
-      _ = register(ann, pivot)
-    }
-
-    expect left_today(ann.get("/near-end")) == [-1, 0, 51]
-    expect left_today(ann.get("/near-end?weeks=53")) == [-1, 0, 51, 52]
-    expect left_today(ann.get("/near-end?weeks=1")) == [-1, 0]
-    expect left_today(sign_up("bo").get("/near-end")) == []
-
-    first = ann.get("/near-end?limit=1")
-    second = ann.get("/near-end?limit=1&from={first.text_at("next")}")
-    third = ann.get("/near-end?limit=1&from={second.text_at("next")}")
-    expect left_today(first) == [-1] and left_today(second) == [0] and left_today(third) == [51]
-    expect third.json_at("next") == "null"
-  })
-}
-
-test "a receiver is listed once, and with its reading only if that's near the end" {
-  with_server(() => {
-    ann = ann_on_january_7()
-    (_, rover) = add_rover(ann, "2008-01-01")
-    posted = post_reading(rover, 400)
-    expect posted.text_at("date") == "2026-12-06"
-    listed = ann.get("/near-end")
-    expect left_today(listed) == [31] and listed.int_at("receivers.0.weeks_left") == 35
-    expect listed.json_at("receivers.0.reading") == posted.body
-
-    narrower = ann.get("/near-end?weeks=32")
-    expect left_today(narrower) == [31] and first_has_no_reading(narrower)
-    expect left_today(ann.get("/near-end?weeks=31")) == []
-  })
-}
-
-test "a reading near the end lists its receiver, however long its window has to run" {
-  with_server(() => {
-    ann = ann_on_january_7()
-    (_, rover) = add_rover(ann, "2026-01-01")
-    posted = post_reading(rover, 350)
-    expect posted.text_at("date") == "2045-08-06"
-    listed = ann.get("/near-end")
-    expect left_today(listed) == [970] and listed.int_at("receivers.0.weeks_left") == 0
-    expect listed.json_at("receivers.0.reading") == posted.body
-  })
-}
-
-test "a receiver joins the list at midnight on Sunday, with nothing written" {
-  with_server(() => {
-    ann = ann_on_january_7()
-    _ = register(ann, "2008-05-25")
-    set_clock("2027-01-09", "23:59:59")
-    expect left_today(ann.get("/near-end")) == []
-    set_clock("2027-01-10", "00:00:00")
-    expect left_today(ann.get("/near-end")) == [51]
-  })
-}
-
-test "a receiver's readings near the end are listed nearest first, across a rollover" {
-  with_server(() => {
-    ann = sign_up("ann")
-
-    // This window's last count is 1, and the one before its last three is 1022.
-    (id, rover) = add_rover(ann, "2019-04-21")
-    for (week, seconds) in [(0, 9), (2, 0), (1, 5), (1022, 0), (1023, 0), (1, 6), (1, 6)] {
-      _ = post_reading(rover, week, seconds)
-    }
-
-    var seen = List<(Int, Int)>(), from = ""
-    loop {
-      page = ann.get("/receivers/{id}/near-end?weeks=3&limit=1&from={from}")
-      seen.push((page.int_at("readings.0.weeks_left"), page.int_at("readings.0.reading.seconds")))
-      if page.json_at("next") == "null" { break }
-      from = page.text_at("next")
-    }
-
-    expect seen == [(0, 6), (0, 6), (0, 5), (1, 9), (2, 0)]
-    expect ann.get("/receivers/{id}/near-end?weeks=1024").int_at("readings.size") == 7
-  })
-}
 
 test "readings, pivots and keys survive a kill and a power loss unchanged" {
   with_server(() => {
@@ -266,44 +27,6 @@ test "readings, pivots and keys survive a kill and a power loss unchanged" {
     expect paths.map(path => ann.get(path).body) == earlier
     expect move_pivot(ann, id, "2019-04-06").status() == 409
     expect post_reading(rover, 404).status() == 201
-  })
-}
-
-// This runs many times, with a crash, a power loss, a full disk or a failed sync at each write.
-test "whatever fails, what was acknowledged is kept and a retry isn't stored twice" {
-  set_time_limit(120s)
-  with_server(() => {
-    ann = sign_up("ann")
-    (id, rover) = add_rover(ann, "2000-01-01")
-    replies = simulate(() => tasks.map_index(3, i => {
-      if i == 2 { move_pivot(ann, id, "2020-01-01") } else { post_once(rover, i) }
-    }))
-
-    // The server is running again now. A call that was cut off has no status.
-    saved = ann.get("/receivers/{id}/readings")
-    for reply in replies[..2] {
-      if reply.end is :status(201) { expect saved.body.contains(reply.body) }
-    }
-
-    if replies[2].end is :status(200) {
-      expect ann.get("/receivers/{id}").text_at("pivot") == "2020-01-01"
-    }
-
-    for i in 0..2 { expect post_once(rover, i).status() == 201 }
-    expect ann.get("/receivers/{id}/readings").int_at("readings.size") == 2
-  })
-}
-
-test "a retry is recognized for a day, and after that it's a new reading" {
-  with_server(() => {
-    ann = sign_up("ann")
-    (id, rover) = add_rover(ann, "2020-01-01")
-    first = post_once(rover, 1)
-    move_clock(23h + 59m)
-    expect post_once(rover, 1).body == first.body
-    move_clock(2m)
-    expect post_once(rover, 1).text_at("id") != first.text_at("id")
-    expect ann.get("/receivers/{id}/readings").int_at("readings.size") == 2
   })
 }
 

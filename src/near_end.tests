@@ -1,12 +1,155 @@
-// These tests run the real server, and move all the receivers that are near the end.
+// These tests run the real server, list what's near the end, and then move all of those receivers.
 import tasks
-import server/scenarios { Checkpoint, TestClient, anonymous, checkpoint, kill, power_loss, start }
+import server/scenarios {
+  Checkpoint, Reply, TestClient, anonymous, checkpoint, kill, power_loss, start,
+}
 import ./clients {
   add_rover, ann_on_january_7, correct, device, items, log_in, move_near_end, move_pivot, moved,
   post_reading, refusal, refuses_query, register, set_clock, sign_up, terms, with_server,
 }
 
 with scenarios
+
+// A pivot of 2019-04-07 is in week 2048, so that window's counts run from 0 to 1023.
+test "the fleet's list has each receiver that's near the end, until its pivot has moved enough" {
+  with_server(() => {
+    ann = sign_up("ann")
+    (_, safe) = add_rover(ann, "2019-04-07", "safe")
+    (id, aging) = add_rover(ann, "2019-04-07", "aging")
+    _ = add_rover(ann, "2019-04-07", "silent")
+    (_, edge) = add_rover(ann, "2019-04-07", "edge")
+    _ = post_reading(safe, 971, 604_799)
+    for week in [1000, 1023, 5] { _ = post_reading(aging, week) }
+    _ = post_reading(edge, 972)
+
+    first = ann.get("/near-end?limit=1")
+    expect first.text_at("receivers.0.receiver.name") == "aging"
+    expect first.int_at("receivers.0.weeks_left") == 0
+    expect first.text_at("receivers.0.reading.date") == "2038-11-14"
+    second = ann.get("/near-end?limit=1&from={first.text_at("next")}")
+    expect second.text_at("receivers.0.receiver.name") == "edge"
+      and second.json_at("next") == "null"
+
+    expect ann.get("/near-end?weeks=53").int_at("receivers.size") == 3
+    expect ann.get("/near-end?weeks=0").status() == 400
+    expect sign_up("bo").get("/near-end").int_at("receivers.size") == 0
+
+    _ = move_pivot(ann, id, "2019-04-14")
+    expect ann.get("/near-end").int_at("receivers.0.weeks_left") == 1
+    _ = move_pivot(ann, id, "2027-01-01")
+    left = ann.get("/near-end")
+    expect left.int_at("receivers.size") == 1
+      and left.text_at("receivers.0.receiver.name") == "edge"
+  })
+}
+
+// Returns each listed receiver's `weeks_left_today`.
+fn left_today(page: Reply) -> List<Int> {
+  items(page, "receivers").map(entry => entry.at("weeks_left_today").int())
+}
+
+fn first_has_no_reading(page: Reply) -> Bool {
+  page.json_at("receivers.0.weeks_left") == "null" and page.json_at("receivers.0.reading") == "null"
+}
+
+test "a receiver whose window has run out is listed, until its pivot has moved enough" {
+  with_server(() => {
+    ann = ann_on_january_7()
+    (id, rover) = add_rover(ann, "2007-01-01")
+    expect post_reading(rover, 404, 390_896).text_at("date") == "2007-05-24"
+    listed = ann.get("/near-end")
+    expect left_today(listed) == [-21] and first_has_no_reading(listed)
+    expect listed.json_at("receivers.0.receiver") == ann.get("/receivers/{id}").body
+    expect ann.get("/receivers/{id}/near-end").body == `{"readings":[],"next":null}`
+
+    _ = move_pivot(ann, id, "2007-09-01")
+    expect left_today(ann.get("/near-end")) == [13]
+    _ = move_pivot(ann, id, "2026-01-01")
+    expect left_today(ann.get("/near-end")) == []
+  })
+}
+
+test "receivers with no readings and no key are listed by when their windows end" {
+  with_server(() => {
+    ann = ann_on_january_7()
+    for pivot in ["2007-05-26", "2007-05-27", "2008-05-24", "2008-05-25"] {
+      _ = register(ann, pivot)
+    }
+
+    expect left_today(ann.get("/near-end")) == [-1, 0, 51]
+    expect left_today(ann.get("/near-end?weeks=53")) == [-1, 0, 51, 52]
+    expect left_today(ann.get("/near-end?weeks=1")) == [-1, 0]
+    expect left_today(sign_up("bo").get("/near-end")) == []
+
+    first = ann.get("/near-end?limit=1")
+    second = ann.get("/near-end?limit=1&from={first.text_at("next")}")
+    third = ann.get("/near-end?limit=1&from={second.text_at("next")}")
+    expect left_today(first) == [-1] and left_today(second) == [0] and left_today(third) == [51]
+    expect third.json_at("next") == "null"
+  })
+}
+
+test "a receiver is listed once, and with its reading only if that's near the end" {
+  with_server(() => {
+    ann = ann_on_january_7()
+    (_, rover) = add_rover(ann, "2008-01-01")
+    posted = post_reading(rover, 400)
+    expect posted.text_at("date") == "2026-12-06"
+    listed = ann.get("/near-end")
+    expect left_today(listed) == [31] and listed.int_at("receivers.0.weeks_left") == 35
+    expect listed.json_at("receivers.0.reading") == posted.body
+
+    narrower = ann.get("/near-end?weeks=32")
+    expect left_today(narrower) == [31] and first_has_no_reading(narrower)
+    expect left_today(ann.get("/near-end?weeks=31")) == []
+  })
+}
+
+test "a reading near the end lists its receiver, however long its window has to run" {
+  with_server(() => {
+    ann = ann_on_january_7()
+    (_, rover) = add_rover(ann, "2026-01-01")
+    posted = post_reading(rover, 350)
+    expect posted.text_at("date") == "2045-08-06"
+    listed = ann.get("/near-end")
+    expect left_today(listed) == [970] and listed.int_at("receivers.0.weeks_left") == 0
+    expect listed.json_at("receivers.0.reading") == posted.body
+  })
+}
+
+test "a receiver joins the list at midnight on Sunday, with nothing written" {
+  with_server(() => {
+    ann = ann_on_january_7()
+    _ = register(ann, "2008-05-25")
+    set_clock("2027-01-09", "23:59:59")
+    expect left_today(ann.get("/near-end")) == []
+    set_clock("2027-01-10", "00:00:00")
+    expect left_today(ann.get("/near-end")) == [51]
+  })
+}
+
+test "a receiver's readings near the end are listed nearest first, across a rollover" {
+  with_server(() => {
+    ann = sign_up("ann")
+
+    // This window's last count is 1, and the one before its last three is 1022.
+    (id, rover) = add_rover(ann, "2019-04-21")
+    for (week, seconds) in [(0, 9), (2, 0), (1, 5), (1022, 0), (1023, 0), (1, 6), (1, 6)] {
+      _ = post_reading(rover, week, seconds)
+    }
+
+    var seen = List<(Int, Int)>(), from = ""
+    loop {
+      page = ann.get("/receivers/{id}/near-end?weeks=3&limit=1&from={from}")
+      seen.push((page.int_at("readings.0.weeks_left"), page.int_at("readings.0.reading.seconds")))
+      if page.json_at("next") == "null" { break }
+      from = page.text_at("next")
+    }
+
+    expect seen == [(0, 6), (0, 6), (0, 5), (1, 9), (2, 0)]
+    expect ann.get("/receivers/{id}/near-end?weeks=1024").int_at("readings.size") == 7
+  })
+}
 
 data Fleet { ann: TestClient, p: Text, q: Text, r: Text, s: Text }
 
