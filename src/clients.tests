@@ -2,6 +2,7 @@
 // clock, sending the requests of operators and receivers, and reading the replies.
 import json
 import time
+import server/access_test { Customer }
 import server/scenarios { Reply, TestClient, anonymous, as_user, checkpoint, move_clock }
 import ./main as registry
 
@@ -94,10 +95,32 @@ pub fn terms(from: Str, pivot: Str, before: Str? = none, reason: Str = "It ran o
   body.finish()
 }
 
+pub fn all_readings_to(pivot: Str) -> Text { terms("2000-01-01T00:00:00Z", pivot) }
+
 pub fn preview_correction(operator: TestClient, id: Str, body: Str) -> Reply {
   operator.post("/receivers/{id}/corrections/preview", body)
 }
 
 pub fn correct(operator: TestClient, id: Str, body: Str) -> Reply {
   operator.post("/receivers/{id}/corrections", body)
+}
+
+// Creates one operator and their fleet. The tests that use it find each route by themselves.
+pub fn set_up_customer(name: Str) -> Customer {
+  (operator, spare) = (sign_up(name), log_in(name))
+  id = register(operator, "2010-06-15", "{name}'s rover").text_at("id")
+  _ = move_near_end(operator, "2010-07-01", 1024)
+  _ = move_pivot(operator, id, "2011-01-01")
+  rover = device(operator, id)
+  _ = post_reading(rover, 590)  // That's near the end of its window.
+  _ = preview_correction(operator, id, all_readings_to("2010-01-01"))
+  _ = correct(operator, id, all_readings_to("2011-01-01"))
+
+  // The tests ask for a new key for the first receiver, which ends its old one.
+  (_, second_rover) = add_rover(operator, "2010-06-15", "{name}'s second rover")
+  _ = post_reading(second_rover, 590)
+  Customer {
+    people: [operator, second_rover],
+    leavers: [(spare, spare.new_request("POST", "/logout", ""))],
+  }
 }
