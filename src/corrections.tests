@@ -406,3 +406,17 @@ test "a receiver that's stored with a future pivot can be corrected, but not to 
     expect effect(correct(ann, id, since_run_out())) == (1, 1, "2027-01-03", "2027-01-03")
   })
 }
+
+test "just after the clock is set back, a change goes by the later day, and a preview doesn't" {
+  with_server(() => {
+    set_clock("2027-01-08", "00:00:10")
+    ann = sign_up("ann")
+    (id, rover) = add_rover(ann, "2008-01-01")
+    expect post_reading(rover, 404).status() == 201
+    set_clock("2027-01-07", "23:59:40")
+    expect move_pivot(ann, id, "2027-01-08").status() == 200
+    body = terms("2026-08-01T00:00:00Z", "2027-01-08")
+    expect refusal(preview_correction(ann, id, body)) == (400, "future_pivot")
+    expect correct(ann, id, body).status() == 201
+  })
+}

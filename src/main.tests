@@ -1,9 +1,13 @@
 // These tests are about the whole server. Each route's own are in its module's .tests file.
 import server/request_search
-import server/scenarios { kill, power_loss, start }
+import server/scenarios { anonymous, kill, power_loss, start }
 import ./clients { add_rover, move_pivot, post_reading, set_up_customer, sign_up, with_server }
 
 with scenarios
+
+test "anyone may ask whether the server is ready" {
+  with_server(() => { expect anonymous().get("/healthz").status() == 200 })
+}
 
 test "readings, pivots and keys survive a kill and a power loss unchanged" {
   with_server(() => {

@@ -4,8 +4,8 @@ import server/scenarios {
   Checkpoint, TestClient, anonymous, checkpoint, move_clock, set_disk_fault,
 }
 import ./clients {
-  add_rover, ann_on_january_7, device, key_holder, move_pivot, post_once, post_reading, refusal,
-  register, sign_up, with_server,
+  add_rover, ann_on_january_7, correct, device, key_holder, move_pivot, post_once, post_reading,
+  refusal, register, sign_up, terms, with_server,
 }
 
 with scenarios
@@ -50,6 +50,18 @@ test "a reading that's out of range is refused, logged and not stored" {
     expect ann.get("/receivers/{id}/readings").int_at("readings.size") == 0
     expect post_reading(rover, 0, 0).status() == 201
     expect post_reading(rover, 1023, 604_799).status() == 201
+  })
+}
+
+test "a body may have 65,536 bytes, and a reading in a longer one isn't stored" {
+  with_server(() => {
+    ann = ann_on_january_7()
+    (id, rover) = add_rover(ann, "2008-01-01")
+    body = `{"week":404,"seconds":0}`
+    largest = rover.post("/readings", body.pad_end(65_536))
+    expect largest.status() == 201
+    expect rover.post("/readings", body.pad_end(65_537)).status() == 413
+    expect ann.get("/receivers/{id}/readings").json_at("readings") == "[{largest.body}]"
   })
 }
 
@@ -106,6 +118,14 @@ test "readings can be shown against the current pivot, which changes nothing tha
   })
 }
 
+test "a list can't be shown against a pivot that's given as a date" {
+  with_server(() => {
+    ann = ann_on_january_7()
+    id = register(ann, "2008-01-01").text_at("id")
+    expect refusal(ann.get("/receivers/{id}/readings?pivot=2008-01-01")) == (400, "bad_request")
+  })
+}
+
 // This runs many times, with a crash, a power loss, a full disk or a failed sync at each write.
 test "whatever fails, what was acknowledged is kept and a retry isn't stored twice" {
   set_time_limit(120s)
@@ -141,6 +161,22 @@ test "a retry is recognized for a day, and after that it's a new reading" {
     move_clock(2m)
     expect post_once(rover, 1).text_at("id") != first.text_at("id")
     expect ann.get("/receivers/{id}/readings").int_at("readings.size") == 2
+  })
+}
+
+test "a retry gets its first reply, even if its reading has been corrected since" {
+  with_server(() => {
+    ann = ann_on_january_7()
+    (id, rover) = add_rover(ann, "2007-01-01")
+    first = post_once(rover, 0)
+    expect move_pivot(ann, id, "2026-01-01").status() == 200
+    expect correct(ann, id, terms("2026-08-01T00:00:00Z", "2026-01-01")).status() == 201
+
+    retry = post_once(rover, 0)
+    expect retry.status() == 201 and retry.body == first.body
+    expect retry.text_at("date") == "2007-05-20" and retry.json_at("correction") == "null"
+    listed = ann.get("/receivers/{id}/readings")
+    expect listed.int_at("readings.size") == 1 and listed.text_at("readings.0.date") == "2027-01-03"
   })
 }
 

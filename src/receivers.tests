@@ -17,6 +17,16 @@ test "an operator registers a receiver with a pivot" {
   })
 }
 
+test "a name has up to 200 characters, and needn't be unique" {
+  with_server(() => {
+    ann = ann_on_january_7()
+    twins = List.filled_by(2, _ => clients.register(ann, "2008-01-01", "é".repeat(200)))
+    expect twins.all(reply => reply.status() == 201)
+    expect twins[0].text_at("id") != twins[1].text_at("id")
+    expect refusal(clients.register(ann, "2008-01-01", "é".repeat(201))) == (400, "bad_request")
+  })
+}
+
 test "a pivot has to be a date whose whole window has dates" {
   with_server(() => {
     ann = sign_up("ann")
