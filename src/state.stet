@@ -146,19 +146,6 @@ pub fn State.has_room_for_receiver(self, operator: Str) -> Bool {
   @receivers.count_by(it => it.operator, operator) < max_receivers
 }
 
-// Refuses the change if a receiver that was given a reading has more than `limit` of them.
-fn guard_readings_quota(before: State, after: State, edit tx: Tx, limit: Int) {
-  readings_fit = after.readings.all_changes(before.readings, ((receiver_id, _), old_row, _) => {
-    old_row is not none or after.readings.count_under(receiver_id) <= limit
-  })
-
-  tx.guard_rule(
-    "a receiver is within its quota",
-    readings_fit,
-    message: "This receiver has too many readings.",
-  )
-}
-
 pub State is saved_state.Stored {
   keeps_members = true
 
@@ -172,125 +159,169 @@ pub State is saved_state.Stored {
     }
 
     // A new table won't compile until it's listed here.
-    State { receivers, readings, corrections } = after
+    State { receivers: _, readings: _, corrections: _ } = after
 
-    only_own_receivers = receivers.all_old_rows(before.receivers, row => row.owner == tx.user_id)
-      and receivers.all_new_values(before.receivers, row => row.owner, id => id == tx.user_id)
-    kept_own_receivers = tx.keeps_rule("only its operator changes a receiver", only_own_receivers)
-    proved require kept_own_receivers
+    // Each `proved require` says that no route can break the rule above it. That only works here,
+    // and not in a helper.
+    var kept =
+      tx.keeps_rule("only its operator changes a receiver", only_own_receivers(before, after, tx))
+    proved require kept
 
-    // Removing a receiver and adding it again would be a way back, so that's ruled out too.
-    pivots_move_forward = receivers.all_changes(before.receivers, (_, old_row, new_row) => {
-      earlier = old_row else return true
-      later = new_row else return false
-      reader = private_rows.read_as(earlier.owner)
-      earlier.read(reader) is some(was)
-        and later.read(reader) is some(now)
-        and was.pivot <= now.pivot
-    })
+    kept = tx.keeps_rule("a pivot only moves forward", pivots_move_forward(before, after))
+    proved require kept
 
-    kept_pivots = tx.keeps_rule("a pivot only moves forward", pivots_move_forward)
-    proved require kept_pivots
+    kept = tx.keeps_rule("no new pivot is after today", new_pivots_have_begun(before, after, tx))
+    proved require kept
 
-    // A receiver may have been stored with a future pivot before this rule, and can keep that.
-    new_pivots_have_begun = receivers.all_changes(before.receivers, (_, old_row, new_row) => {
-      later = new_row else return true
-      reader = private_rows.read_as(later.owner)
-      now = later.read(reader) else return false
-      if now.pivot.start_of_day() <= tx.now { return true }
-      earlier = old_row else return false
-      earlier.read(reader) is some(was) and was.pivot == now.pivot
-    })
+    kept =
+      tx.keeps_rule("what arrived is never changed or removed", arrivals_are_fixed(before, after))
+    proved require kept
 
-    kept_dates = tx.keeps_rule("no new pivot is after today", new_pivots_have_begun)
-    proved require kept_dates
-
-    arrivals_are_fixed = readings.all_changes(before.readings, (_, old_row, new_row) => {
-      earlier = old_row else return true
-      later = new_row else return false
-      reader = private_rows.read_as(earlier.owner)
-      earlier.read(reader) is some(was)
-        and later.read(reader) is some(now)
-        and was.as_accepted() == now.as_accepted()
-    })
-
-    kept_readings = tx.keeps_rule("what arrived is never changed or removed", arrivals_are_fixed)
-    proved require kept_readings
-
-    matches_receiver = readings.all_changes(
-      before.readings,
-      ((receiver_id, _), old_row, new_row) => {
-        if old_row is not none { return true }
-        added = new_row else return true
-        stored = receivers.get(receiver_id) else return false
-        reader = private_rows.read_as(stored.owner)
-        added.read(reader) is some(reading)
-          and stored.read(reader) is some(receiver)
-          and reading.pivot == receiver.pivot
-          and reading.correction is none
-      },
+    kept = tx.keeps_rule(
+      "a new reading has its receiver's operator and pivot",
+      new_readings_match(before, after),
     )
+    proved require kept
 
-    kept_match =
-      tx.keeps_rule("a new reading has its receiver's operator and pivot", matches_receiver)
-    proved require kept_match
-
-    sent_by_receiver = readings.all_changes(before.readings, ((receiver_id, _), old_row, _) => {
-      old_row is not none or is_by_key_of(tx, receiver_id)
-    })
-
-    kept_sender = tx.keeps_rule("only a receiver's own key adds its readings", sent_by_receiver)
-    proved require kept_sender
-
-    edits_are_covered = readings.all_changes(
-      before.readings,
-      ((receiver_id, _), old_row, new_row) => {
-        if old_row is none { return true }
-        later = new_row else return true
-        reader = private_rows.read_as(later.owner)
-        reading = later.read(reader) else return false
-        by = reading.correction else return false
-        stored = corrections.get((receiver_id, by.id)) else return false
-        not before.corrections.has((receiver_id, by.id))
-          and stored.read(reader) is some(correction)
-          and correction.terms.covers(reading)
-          and correction.terms.pivot == by.pivot
-      },
+    kept = tx.keeps_rule(
+      "only a receiver's own key adds its readings",
+      sent_by_receiver(before, after, tx),
     )
+    proved require kept
 
-    kept_edits =
-      tx.keeps_rule("only a new correction that covers it re-dates a reading", edits_are_covered)
-    proved require kept_edits
-
-    corrections_are_fixed = corrections.all_old_rows(before.corrections, _ => false)
-    kept_corrections =
-      tx.keeps_rule("a correction is never changed or removed", corrections_are_fixed)
-    proved require kept_corrections
-
-    corrections_fit = corrections.all_changes(
-      before.corrections,
-      ((receiver_id, _), _, new_row) => {
-        added = new_row else return true
-        stored = receivers.get(receiver_id) else return false
-        reader = private_rows.read_as(tx.user_id)
-        added.read(reader) is some(correction)
-          and stored.read(reader) is some(receiver)
-          and correction.terms.pivot <= receiver.pivot
-          and correction.terms.pivot.start_of_day() <= tx.now
-      },
+    kept = tx.keeps_rule(
+      "only a new correction that covers it re-dates a reading",
+      edits_are_covered(before, after),
     )
+    proved require kept
 
-    kept_fit =
-      tx.keeps_rule("only its operator corrects a receiver, and to no later pivot", corrections_fit)
-    proved require kept_fit
-
-    // A request may go over a quota, so these have a message, which is sent with a 409.
-    fleet_fits = receivers.all_new_values(
-      before.receivers,
-      row => row.owner,
-      operator => receivers.count_by(it => it.operator, operator) <= max_receivers,
+    kept = tx.keeps_rule(
+      "a correction is never changed or removed",
+      corrections_are_fixed(before, after),
     )
-    tx.guard_rule("a fleet is within its quota", fleet_fits, message: fleet_is_full)
+    proved require kept
+
+    kept = tx.keeps_rule(
+      "only its operator corrects a receiver, and to no later pivot",
+      corrections_are_allowed(before, after, tx),
+    )
+    proved require kept
+
+    // A request may go over a quota, so these aren't proved. Each has a message, for its 409.
+    guard_fleet_quota(before, after, edit tx)
     guard_readings_quota(before, after, edit tx, max_readings)
   }
+}
+
+// Returns none if the row is missing or someone else's. This is for the rules alone, and the claim
+// on `read_as` in main.stet fails if a handler reaches it.
+fn row_of<T: Copy + Owned>(operator: Str, row: Private<T>?) -> read T? {
+  (try row).read(private_rows.read_as(operator))
+}
+
+// Whether a row that was already stored is still there, has the same owner, and changed only as
+// `is_allowed` says. Any new row passes.
+fn stays<T: Copy + Owned>(
+  old_row: Private<T>?,
+  new_row: Private<T>?,
+  is_allowed: fn(T, T) -> Bool,
+) -> Bool {
+  owner = old_row?.owner else return true
+  row_of(owner, old_row) is some(was)
+    and row_of(owner, new_row) is some(now)
+    and is_allowed(was, now)
+}
+
+fn only_own_receivers(before: State, after: State, tx: Tx) -> Bool {
+  after.receivers.all_old_rows(before.receivers, row => row.owner == tx.user_id)
+    and after.receivers.all_new_values(before.receivers, row => row.owner, id => id == tx.user_id)
+}
+
+// Removing a receiver and adding it again would be a way back, so that's ruled out too.
+fn pivots_move_forward(before: State, after: State) -> Bool {
+  after.receivers.all_changes(before.receivers, (_, old_row, new_row) => {
+    stays(old_row, new_row, (was, now) => was.pivot <= now.pivot)
+  })
+}
+
+// A receiver may have been stored with a future pivot before this rule, and can keep that.
+fn new_pivots_have_begun(before: State, after: State, tx: Tx) -> Bool {
+  after.receivers.all_changes(before.receivers, (_, old_row, new_row) => {
+    owner = new_row?.owner else return true
+    row_of(owner, new_row) is some(now)
+      and (now.pivot.start_of_day() <= tx.now or row_of(owner, old_row)?.pivot == now.pivot)
+  })
+}
+
+fn arrivals_are_fixed(before: State, after: State) -> Bool {
+  after.readings.all_changes(before.readings, (_, old_row, new_row) => {
+    stays(old_row, new_row, (was, now) => was.as_accepted() == now.as_accepted())
+  })
+}
+
+fn new_readings_match(before: State, after: State) -> Bool {
+  after.readings.all_changes(before.readings, ((receiver_id, _), old_row, new_row) => {
+    if old_row is not none { return true }
+    owner = new_row?.owner else return true
+    row_of(owner, new_row) is some(reading)
+      and row_of(owner, after.receivers.get(receiver_id)) is some(receiver)
+      and reading.pivot == receiver.pivot
+      and reading.correction is none
+  })
+}
+
+fn sent_by_receiver(before: State, after: State, tx: Tx) -> Bool {
+  after.readings.all_changes(before.readings, ((receiver_id, _), old_row, _) => {
+    old_row is not none or is_by_key_of(tx, receiver_id)
+  })
+}
+
+fn edits_are_covered(before: State, after: State) -> Bool {
+  after.readings.all_changes(before.readings, ((receiver_id, _), old_row, new_row) => {
+    if old_row is none { return true }
+    owner = new_row?.owner else return true
+    row_of(owner, new_row) is some(reading)
+      and reading.correction is some(by)
+      and not before.corrections.has((receiver_id, by.id))
+      and row_of(owner, after.corrections.get((receiver_id, by.id))) is some(correction)
+      and correction.terms.covers(reading)
+      and correction.terms.pivot == by.pivot
+  })
+}
+
+fn corrections_are_fixed(before: State, after: State) -> Bool {
+  after.corrections.all_old_rows(before.corrections, _ => false)
+}
+
+fn corrections_are_allowed(before: State, after: State, tx: Tx) -> Bool {
+  after.corrections.all_changes(before.corrections, ((receiver_id, _), _, new_row) => {
+    if new_row is none { return true }
+    row_of(tx.user_id, new_row) is some(correction)
+      and row_of(tx.user_id, after.receivers.get(receiver_id)) is some(receiver)
+      and correction.terms.pivot <= receiver.pivot
+      and correction.terms.pivot.start_of_day() <= tx.now
+  })
+}
+
+fn guard_fleet_quota(before: State, after: State, edit tx: Tx) {
+  fleets_fit = after.receivers.all_new_values(
+    before.receivers,
+    row => row.owner,
+    operator => after.receivers.count_by(it => it.operator, operator) <= max_receivers,
+  )
+
+  tx.guard_rule("a fleet is within its quota", fleets_fit, message: fleet_is_full)
+}
+
+// Refuses the change if a receiver that was given a reading has more than `limit` of them.
+fn guard_readings_quota(before: State, after: State, edit tx: Tx, limit: Int) {
+  readings_fit = after.readings.all_changes(before.readings, ((receiver_id, _), old_row, _) => {
+    old_row is not none or after.readings.count_under(receiver_id) <= limit
+  })
+
+  tx.guard_rule(
+    "a receiver is within its quota",
+    readings_fit,
+    message: "This receiver has too many readings.",
+  )
 }
