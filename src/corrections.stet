@@ -100,7 +100,7 @@ fn plan(state: State, viewer: access.Viewer, id: Text, terms: Terms, now: Moment
   }
 
   receiver = access.receiver(state, viewer, id)
-  if terms.pivot.start_of_day() > now { fail receivers.future_pivot(now) }
+  receivers.check_not_future(terms.pivot, now)
   if terms.pivot > receiver.pivot {
     fail error.conflict("That pivot is after the receiver's own.", code: "later_pivot")
   }

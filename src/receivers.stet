@@ -9,7 +9,7 @@ import server/saved_state { Tx }
 import server/verbs { Verbs }
 import ./access
 import ./paging { PageQuery }
-import ./state { database, fleet_is_full, is_reply_of_write, Name, Receiver, State, write_failed }
+import ./state { database, is_reply_of_write, Name, Receiver, State, write_failed }
 import ./weeks { Pivot }
 
 pub fn add_routes(edit router: http.Router<Text>) {
@@ -33,11 +33,20 @@ pub fn response_for(id: Str, receiver: Receiver) -> ReceiverResponse {
   }
 }
 
-pub fn future_pivot(now: Moment) -> error.Error {
+// Fails with 400 `future_pivot` if the pivot is after today.
+pub fn check_not_future(pivot: Pivot, now: Moment) {
+  claim succeeds == has_begun(pivot, now)
+  claim if succeeds { pivot.start_of_day() <= now }  // That's how `State.rules` says it.
+
+  if pivot.start_of_day() <= now { return }
+
   // An error's message can hold numbers, but not a Date or padded text.
   Date { year, month, day } = time.date(now)
   shown: error.Sentence = "{year}-{month / 10}{month % 10}-{day / 10}{day % 10}"
-  error.bad_request("A pivot can't be after today, which is {shown} in UTC.", code: "future_pivot")
+  fail error.bad_request(
+    "A pivot can't be after today, which is {shown} in UTC.",
+    code: "future_pivot",
+  )
 }
 
 pub spec fn has_begun(day: Date, now: Moment) -> Bool { day.day_number() * 86_400_000 <= now.ms() }
@@ -61,11 +70,9 @@ fn register(caller: SignedIn<Text>, request: Request, new: NewReceiver) -> Respo
       }
     }
 
-    if new.pivot.start_of_day() > tx.now {
-      // The quota's refusal comes first, but its rule only runs on a change that succeeds.
-      if not state.has_room_for_receiver(tx.user_id) { fail error.conflict("{fleet_is_full}") }
-      fail future_pivot(tx.now)
-    }
+    // `State.rules` refuses and logs a receiver that's over the quota, but never sees a change that
+    // fails here. The quota's refusal still comes first.
+    check_not_future(new.pivot, tx.now) catch e { fail state.full_fleet_refusal(tx.user_id) else e }
 
     id = tx.new_id()
     receiver = Receiver { name: new.name, pivot: new.pivot }
@@ -162,7 +169,7 @@ fn check_and_store_pivot(edit state: State, tx: Tx, id: Text, pivot: Pivot) -> R
   }
 
   // A receiver may already be stored with a future pivot, and can be sent that again.
-  if is_new and pivot.start_of_day() > tx.now { fail future_pivot(tx.now) }
+  if is_new { check_not_future(pivot, tx.now) }
 
   state.receivers.put(id, Private(tx.user_id, receiver))
   receiver
@@ -198,7 +205,7 @@ pub fn advance_pivots(edit state: State, tx: Tx, ids: [Text], pivot: Pivot) -> L
     }
   }
 
-  if pivot.start_of_day() > tx.now { fail future_pivot(tx.now) }
+  check_not_future(pivot, tx.now)
 
   var moved = List<Text>()
   for done, id in ids {

@@ -1,5 +1,6 @@
 // The stored data, and the rules that every change to it follows. Each change is synced to disk
 // before its response is sent.
+import error
 import json { Json }
 import time { Date }
 import server/api_keys
@@ -140,10 +141,16 @@ pub fn is_by_key_of(tx: Tx, receiver_id: Str) -> Bool {
 pub const max_receivers = 10_000
 const max_readings = 20_000_000  // That's about two a minute, for a whole window.
 
-pub const fleet_is_full: Literal = "You have too many receivers."
+const fleet_is_full: Literal = "You have too many receivers."
 
-pub fn State.has_room_for_receiver(self, operator: Str) -> Bool {
-  @receivers.count_by(it => it.operator, operator) < max_receivers
+// How many more receivers the operator may have. That's negative if they're over the quota.
+fn State.room_in_fleet(self, operator: Str) -> Int {
+  max_receivers - @receivers.count_by(it => it.operator, operator)
+}
+
+// Returns the refusal that the fleet's quota would give one more receiver, or none if there's room.
+pub fn State.full_fleet_refusal(self, operator: Str) -> error.Error? {
+  if @room_in_fleet(operator) > 0 { none } else { error.conflict("{fleet_is_full}") }
 }
 
 pub State is saved_state.Stored {
@@ -307,7 +314,7 @@ fn guard_fleet_quota(before: State, after: State, edit tx: Tx) {
   fleets_fit = after.receivers.all_new_values(
     before.receivers,
     row => row.owner,
-    operator => after.receivers.count_by(it => it.operator, operator) <= max_receivers,
+    operator => after.room_in_fleet(operator) >= 0,
   )
 
   tx.guard_rule("a fleet is within its quota", fleets_fit, message: fleet_is_full)
