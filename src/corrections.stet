@@ -8,6 +8,7 @@ import server/http { Created, Reply, Request, Response, SignedIn }
 import server/private_rows { Private }
 import server/verbs { Verbs }
 import ./access
+import ./log_lines
 import ./no_query { NoQuery }
 import ./paging { PageQuery }
 import ./receivers
@@ -215,10 +216,7 @@ fn make(
     Created(response_for(by.id, correction)).respond()
   })
 
-  // A repeat is logged too, since the first request may have been cut off just after it saved.
-  var fields: List<(LogLine, LogLine)> = [("receiver", "{id}"), ("pivot", "{terms.pivot}")]
-  if response.is_repeat { fields.push(("repeat", "true")) }
-  logging.info("readings corrected", fields)
+  log_lines.readings_corrected(id, terms.pivot, response.is_repeat)
   response
 }
 

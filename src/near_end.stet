@@ -2,13 +2,13 @@
 // the end of the window that a receiver has now, so moving its pivot far enough takes it off the
 // list.
 import json { Json }
-import logging
 import time { Date }
 import server/http { Request, Response, SignedIn }
 import server/private_rows { Private }
 import server/store
 import server/verbs { Verbs }
 import ./access
+import ./log_lines
 import ./no_query { NoQuery }
 import ./paging { PageSize }
 import ./readings { ReadingResponse }
@@ -250,13 +250,13 @@ fn move_listed(caller: SignedIn<Text>, request: Request, _query: NoQuery, move: 
     moved = receivers.advance_pivots(edit state, tx, listed, move.pivot)
     http.json_of(200, MoveResponse { moved })
   }) catch e {
-    if e.code == "future_pivot" { logging.warn("pivot refused", [("pivot", "{move.pivot}")]) }
+    if e.code == "future_pivot" { log_lines.pivot_refused(none, move.pivot) }
     fail e
   }
 
   // A repeat doesn't run the change, so only the reply says which receivers it moved.
   body = response.bytes()?.utf8() else panic("the reply is JSON")
   reply = json.try_decode<MoveResponse>(body) else panic("the reply is a MoveResponse")
-  for id in reply.moved { receivers.log_move(id, move.pivot, response.is_repeat) }
+  for id in reply.moved { log_lines.pivot_set(id, move.pivot, response.is_repeat) }
   response
 }

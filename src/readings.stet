@@ -1,5 +1,4 @@
 // The routes by which receivers post readings, and operators see them.
-import error
 import json { Json }
 import logging
 import time { Date, TimeOfDay }
@@ -7,6 +6,7 @@ import server/http { Created, Later, Reply, Request, Response, SignedIn }
 import server/private_rows { Private }
 import server/verbs { Verbs }
 import ./access
+import ./log_lines
 import ./paging { PageSize }
 import ./state { CorrectedBy, database, is_by_key_of, is_reply_of_write, Reading, write_failed }
 import ./weeks { Pivot, SecondsIntoWeek, WeekCount }
@@ -91,32 +91,7 @@ fn post(caller: SignedIn<Text>, request: Request, body: Later<NewReading>) -> Re
   }
 
   device = access.device_for(caller)
-  pending = PendingPost { receiver_id: device.receiver_id }
-  response = save(caller, request, device, body.read()) catch e {
-    log_failure(device.receiver_id, e)
-    pending.cancel_cleanup()
-    fail e
-  }
-
-  pending.cancel_cleanup()
-  response
-}
-
-const may_be_stored: LogLine = "reading failed, but may have been stored"
-
-fn log_failure(receiver_id: Str, e: error.Error) {
-  message: LogLine = if e.had_no_effect() { "reading refused" } else { may_be_stored }
-  logging.warn(message, [("receiver", "{receiver_id}"), ("reason", "{e}")])
-}
-
-// A panic or a limit stops a request without running its `catch`, but this is still cleaned up.
-unique type PendingPost { receiver_id: Text } cleanup log_stop(receiver_id)
-
-fn log_stop(receiver_id: Str) {
-  logging.warn(may_be_stored, [
-    ("receiver", "{receiver_id}"),
-    ("reason", "the request was stopped"),
-  ])
+  log_lines.watch_post(device.receiver_id, () => save(caller, request, device, body.read()))
 }
 
 fn save(

@@ -8,6 +8,7 @@ import server/private_rows { Private }
 import server/saved_state { Tx }
 import server/verbs { Verbs }
 import ./access
+import ./log_lines
 import ./paging { PageQuery }
 import ./state { database, is_reply_of_write, Name, Receiver, State, write_failed }
 import ./weeks { Pivot }
@@ -33,20 +34,15 @@ pub fn response_for(id: Str, receiver: Receiver) -> ReceiverResponse {
   }
 }
 
-// Fails with 400 `future_pivot` if the pivot is after today.
 pub fn check_not_future(pivot: Pivot, now: Moment) {
-  claim succeeds == has_begun(pivot, now)
-  claim if succeeds { pivot.start_of_day() <= now }  // That's how `State.rules` says it.
+  if pivot.start_of_day() > now { fail future_pivot(now) }
+}
 
-  if pivot.start_of_day() <= now { return }
-
+fn future_pivot(now: Moment) -> error.Error {
   // An error's message can hold numbers, but not a Date or padded text.
   Date { year, month, day } = time.date(now)
   shown: error.Sentence = "{year}-{month / 10}{month % 10}-{day / 10}{day % 10}"
-  fail error.bad_request(
-    "A pivot can't be after today, which is {shown} in UTC.",
-    code: "future_pivot",
-  )
+  error.bad_request("A pivot can't be after today, which is {shown} in UTC.", code: "future_pivot")
 }
 
 pub spec fn has_begun(day: Date, now: Moment) -> Bool { day.day_number() * 86_400_000 <= now.ms() }
@@ -130,23 +126,12 @@ fn move_one(caller: SignedIn<Text>, request: Request, id: Str, new: NewPivot) ->
     receiver = check_and_store_pivot(edit state, tx, id, new.pivot)
     http.json_of(200, response_for(id, receiver))
   }) catch e {
-    if e.code is "earlier_pivot" | "future_pivot" { log_refusal(id, new.pivot) }
+    if e.code is "earlier_pivot" | "future_pivot" { log_lines.pivot_refused(id, new.pivot) }
     fail e
   }
 
-  log_move(id, new.pivot, response.is_repeat)
+  log_lines.pivot_set(id, new.pivot, response.is_repeat)
   response
-}
-
-// A repeat is logged too, since the first request may have been cut off just after it saved.
-pub fn log_move(id: Str, pivot: Pivot, is_repeat: Bool) {
-  var fields: List<(LogLine, LogLine)> = [("receiver", "{id}"), ("pivot", "{pivot}")]
-  if is_repeat { fields.push(("repeat", "true")) }
-  logging.info("pivot set", fields)
-}
-
-fn log_refusal(id: Str, pivot: Pivot) {
-  logging.warn("pivot refused", [("receiver", "{id}"), ("pivot", "{pivot}")])
 }
 
 // Returns the receiver as it's now stored.
@@ -220,7 +205,7 @@ pub fn advance_pivots(edit state: State, tx: Tx, ids: [Text], pivot: Pivot) -> L
       _ = check_and_store_pivot(edit state, tx, id, pivot)
       moved.push(id)
     } else if current > pivot {
-      log_refusal(id, pivot)  // That's so whether or not the change is saved.
+      log_lines.pivot_refused(id, pivot)  // That's so whether or not the change is saved.
     }
   }
 
