@@ -1,6 +1,9 @@
-// A registry that resolves satellite receivers' ten-bit week counts to full dates. weeks.stet has
-// the arithmetic, state.stet has the stored data and its rules, and access.stet says who may reach
-// it. The other modules are routes. NOTES.md lists what must always hold.
+// A registry that resolves satellite receivers' ten-bit week counts to full dates. NOTES.md lists
+// what must always hold.
+//
+// weeks.stet has the arithmetic, state.stet has the stored data and its rules, and access.stet says
+// who may reach it. The routes are in the modules that `add_routes` names. They share the inputs in
+// paging.stet and no_query.stet, and the log's lines in log_lines.stet.
 
 import cores
 import settings
@@ -48,18 +51,17 @@ fn sign_in(request: http.SignInRequest) -> auth.SignIn<Text> {
   members.identify_caller(request, database.members())
 }
 
+// How many receivers README.md says may post at once, counting all fleets together. Few requests
+// can queue if open files are short, so this many may run. Setting `max_queued` would be worse,
+// since the library then caps it below this.
+const largest_burst = 10_000
+
 fn main() {
   system.private_file_modes()  // so that this machine's other users can't read what it saves
   host = settings.host("HOST") else "127.0.0.1"
   port = settings.port("PORT") else 8080
 
-  // A whole fleet may post at once, and few requests can queue if open files are short, so let them
-  // all run. Setting `max_queued` would be worse, since the library then caps it below a fleet.
-  http_config = http.Config {
-    max_body: 65_536,
-    max_running: state.max_receivers,
-    logged_params: ["id"],
-  }
+  http_config = http.Config { max_body: 65_536, max_running: largest_burst, logged_params: ["id"] }
 
   // Check the settings first, since opening the data may upgrade it, and that can't be undone.
   http_config.validate(host)

@@ -133,12 +133,15 @@ pub spec fn write_failed() -> Bool { saved_state.Database.write failed _ }
 
 // Whether the change is made with the key that the receiver has now. To server/api_keys, a receiver
 // is a team, and a caller who sends its key is named after that key.
+//
+// This is here, and not in access.stet, because `State.rules` tests it whatever a handler has done.
+// Handlers reach it through `access.Device.confirm`.
 pub fn is_by_key_of(tx: Tx, receiver_id: Str) -> Bool {
   keys = api_keys.list(tx.members, :team(receiver_id))
   keys.map(key => (key.revoked, "key:{key.id}")).has((false, tx.user_id))
 }
 
-pub const max_receivers = 10_000
+const max_receivers = 10_000
 const max_readings = 20_000_000  // That's about two a minute, for a whole window.
 
 const fleet_is_full: Literal = "You have too many receivers."
